@@ -1,0 +1,21 @@
+# Notes
+
+## Open questions about the spec
+- **Should a port take on its bundle's speed when it's added?** The spec doesn't say. The request is
+  refused if the speeds differ, so that no request changes a speed that it didn't name.
+- **Can every port run at every speed?** The spec gives no limits for a port, so it can. A change to
+  a whole bundle then fails only if there's no such bundle, or if it can't be saved.
+- **Who may make changes?** The spec names engineers, scripts and operators, but no sign-in or roles.
+  Anyone who can connect may send any request.
+- **Does the server drive real hardware?** The spec names no interface to it. The server only keeps
+  the configuration.
+
+## Rules that must always hold
+1. All the ports in a bundle run at the same speed.
+2. A bundle never has more than eight ports.
+3. A port is in at most one bundle, and leaves it only when someone removes it.
+4. Nobody can change the speed of one bundled port. A change to a bundle's speed reaches all of its
+   ports or none, and no other port.
+5. A reply shows the port and its bundle as my request left them, and a refusal changes nothing.
+6. However many of us send requests at once, the replies are those of some one-at-a-time order.
+7. A change that was confirmed is still there after a crash or a restart.
