@@ -1,0 +1,39 @@
+// bundle-server --listen HOST:PORT --data DIR --ports N
+//
+// Keeps the port speeds and bundles of a chassis switch. README.md describes the protocol.
+
+import cli
+import net
+import system
+import tasks
+import server/listener
+import server/state_machine
+import ./engine { Engine }
+import ./talk
+import ./terms { PortNumber }
+
+data Options is cli.Cli {
+  listen: net.Address,  // where clients connect
+  data: cli.File,       // the folder that holds the saved state
+  ports: PortNumber,    // how many ports the chassis has
+}
+
+fn main() {
+  system.private_file_modes()  // so that this machine's other users can't read what it saves
+  options = cli.read<Options>("bundle-server")
+  with Engine = state_machine.new() {
+    engine.run(options.data.path(), options.ports, () => serve(options.listen))
+  }
+}
+
+fn serve(address: net.Address) {
+  has_listened = listener.serve(
+    address.host,
+    address.port,
+    talk.options,
+    port => Console.line("listening on {address.line_with_port(port)}"),
+    connection => talk.handle_connection(edit connection),
+    talk.send_goodbye,
+  )
+  if not has_listened { tasks.quit(1) }
+}

@@ -1,0 +1,63 @@
+// The words of the protocol: how a line becomes a request, and how each reply is written.
+must not panic
+
+import ./chassis { Refusal }
+import ./commands { Command, Report }
+import ./terms { PortNumber, Speed }
+
+pub type Request = change(Command) | list_free_ports
+
+pub type BadRequest = unknown_command | usage(Text) | bad_port | bad_speed
+
+// Upper and lower case are the same in every word.
+pub fn parse(line: [u8]) -> Request {
+  text = line.utf8_lossy().lower_ascii()
+  match text.words().list() {
+    ["speed", port, speed] => :change(:set_speed(parse_port(port), parse_speed(speed)))
+    ["speed", ..] => fail BadRequest.usage("SPEED port speed")
+    ["free"] => :list_free_ports
+    ["free", ..] => fail BadRequest.usage("FREE")
+    else => fail BadRequest.unknown_command
+  }
+}
+
+fn parse_port(word: Str) -> PortNumber {
+  number = word.parse_digits(10) else fail BadRequest.bad_port
+  PortNumber.of(number) else fail BadRequest.bad_port
+}
+
+fn parse_speed(word: Str) -> Speed {
+  Speed.all.first_where(speed => speed.label.equals_no_case_ascii(word))
+    else fail BadRequest.bad_speed
+}
+
+// ## Replies
+
+pub fn report_reply(report: Report) -> Text {
+  var reply = "OK {report.ports.size}\n"
+  for number, port in report.ports { reply.add("port {number} {port.speed.label}\n") }
+  reply
+}
+
+pub fn refusal_reply(refusal: Refusal) -> Text {
+  match refusal {
+    :no_such_port(number) => "ERR no_such_port the chassis has no port {number}\n"
+  }
+}
+
+pub fn bad_request_reply(problem: BadRequest) -> Text {
+  match problem {
+    :unknown_command => "ERR unknown_command use SPEED or FREE\n"
+    :usage(form) => "ERR usage {form}\n"
+    :bad_port => "ERR bad_port a port is a number from 1 to {terms.max_ports}\n"
+    :bad_speed => {
+      labels = Speed.all.map(speed => speed.label).join(" ")
+      "ERR bad_speed a speed is one of {labels}\n"
+    }
+  }
+}
+
+pub const unavailable_reply = "ERR unavailable nothing was changed, so try again later\n"
+pub const unconfirmed_reply = "ERR unconfirmed the change may or may not have been made\n"
+pub const too_long_reply = "ERR too_long the line is too long\n"
+pub const busy_reply = "ERR busy the server has no room for this connection\n"

@@ -1,0 +1,17 @@
+expect parse("SPEED 4096 800G") == :change(:set_speed(4_096, :gbit_800))
+expect parse("FREE 1") fails BadRequest.usage("FREE")
+expect parse("") fails BadRequest.unknown_command
+
+test "a port is a number in range" {
+  word = each("0", "4097", "-1", "+1", "1.0", "one", "99999999999999999999999")
+  expect parse("SPEED {word} 1G") fails BadRequest.bad_port
+}
+
+test "each speed is read as it's written" {
+  speed = each(Speed.all)
+  expect parse("SPEED 1 {speed.label}") == :change(:set_speed(1, speed))
+}
+
+test "no other speed is accepted" {
+  expect parse("SPEED 1 {each("3G", "10", "G", "10GG", "0G")}") fails BadRequest.bad_speed
+}

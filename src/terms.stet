@@ -1,0 +1,21 @@
+// The values that a request can name. Each is checked once, where it's read from a request, the
+// command line or the disk.
+
+pub const max_ports = 4_096
+
+pub type PortNumber = Int where 1 <= it <= max_ports
+
+pub table Speed | label: Str {
+  mbit_100      | "100M"
+  gbit_1        | "1G"
+  mbit_2500     | "2.5G"
+  gbit_5        | "5G"
+  gbit_10       | "10G"
+  gbit_25       | "25G"
+  gbit_40       | "40G"
+  gbit_50       | "50G"
+  gbit_100      | "100G"
+  gbit_200      | "200G"
+  gbit_400      | "400G"
+  gbit_800      | "800G"
+}
