@@ -2,15 +2,26 @@
 must not panic
 
 import bytes { Bytes }
-import ./terms { PortNumber, Speed }
+import ./terms { BundleName, PortNumber, Speed }
 
-pub data Port { speed: Speed = :gbit_1 }
+pub const max_members = 8
+
+// This is the only record of membership, so a port can't be in two bundles. A bundle is just the
+// ports that name it, and exists for as long as one does.
+pub data Port { speed: Speed = :gbit_1, bundle: BundleName? = none }
 
 pub type Chassis { pub readonly ports: Map<PortNumber, Port> }
 
 pub Chassis is Bytes { is_saved = true }
 
-pub type Refusal = no_such_port(PortNumber)
+// A bundle as a reply shows it. One that has no members has no speed.
+pub data Bundle { name: BundleName, speed: Speed?, members: List<PortNumber> }
+
+pub type Refusal =
+  | no_such_port(PortNumber)
+  | bundled(PortNumber, BundleName)
+  | bundle_full(BundleName)
+  | speed_mismatch(port_speed: Speed, bundle_speed: Speed)
 
 pub fn Chassis.new(last: PortNumber) -> Chassis {
   var ports = Map<PortNumber, Port>()
@@ -18,7 +29,56 @@ pub fn Chassis.new(last: PortNumber) -> Chassis {
   Chassis { ports }
 }
 
+// ## Reading
+
+pub fn Chassis.free_ports(self) -> Map<PortNumber, Port> {
+  @ports.filter((_, port) => port.bundle is none)
+}
+
+pub fn Chassis.members(self, name: BundleName) -> Map<PortNumber, Port> {
+  @ports.filter((_, port) => port.bundle == name)
+}
+
+pub fn Chassis.bundle(self, name: BundleName) -> Bundle {
+  members = @members(name)
+  Bundle { name, speed: members.values().first()?.speed, members: members.keys() }
+}
+
+// Returns every bundle, in order of name.
+pub fn Chassis.bundles(self) -> List<Bundle> {
+  var found = Map<BundleName, Bundle>()
+  for number, port in @ports {
+    name = port.bundle else continue
+    edit bundle = found.get_or_insert(name, Bundle { name, speed: port.speed, members: [] })
+    bundle.members.push(number)
+  }
+
+  found.values().sorted_by(bundle => bundle.name[..])
+}
+
+// Returns a port that exists and is in no bundle, or refuses.
+fn Chassis.free_port(self, number: PortNumber) -> Port {
+  port = @ports.get(number) else fail Refusal.no_such_port(number)
+  if port.bundle is some(name) { fail Refusal.bundled(number, name) }
+  port
+}
+
+// ## Changing
+// The engine doesn't undo a refused command, so each of these makes all its checks before it edits.
+
 pub fn Chassis.set_speed(edit self, number: PortNumber, speed: Speed) {
-  edit port = @ports.get(number) else fail Refusal.no_such_port(number)
-  port.speed = speed
+  _ = @free_port(number)
+  @ports[number] = Port { speed }
+}
+
+// The first port that's added to a name creates the bundle, and gives it its speed.
+pub fn Chassis.add(edit self, number: PortNumber, name: BundleName) {
+  speed = @free_port(number).speed
+  bundle = @bundle(name)
+  if bundle.members.size >= max_members { fail Refusal.bundle_full(name) }
+  if bundle.speed is some(bundle_speed) and bundle_speed != speed {
+    fail Refusal.speed_mismatch(speed, bundle_speed)
+  }
+
+  @ports[number] = Port { speed, bundle: name }
 }

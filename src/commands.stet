@@ -3,22 +3,30 @@
 must not panic
 
 import bytes { Bytes }
-import ./chassis { Chassis, Port }
-import ./terms { PortNumber, Speed }
+import ./chassis { Bundle, Chassis, Port }
+import ./terms { BundleName, PortNumber, Speed }
 
-pub type Command = set_speed(PortNumber, Speed)
+pub type Command = set_speed(PortNumber, Speed) | add(PortNumber, BundleName)
 
 pub Command is Bytes { is_saved = true }
 
 // The part of the chassis that a reply shows.
-pub data Report { ports: Map<PortNumber, Port> }
+pub data Report { ports: Map<PortNumber, Port> = Map(), bundles: List<Bundle> = [] }
 
 // The report is made in the same step as the change, so it can't show another client's later one.
 pub fn apply(edit state: Chassis, command: Command) -> Report {
   match command {
     :set_speed(number, speed) => {
       state.set_speed(number, speed)
-      Report { ports: state.ports.filter((each, _) => each == number) }
+      Report { ports: only_port(state, number) }
+    }
+    :add(number, name) => {
+      state.add(number, name)
+      Report { ports: only_port(state, number), bundles: [state.bundle(name)] }
     }
   }
+}
+
+fn only_port(state: Chassis, number: PortNumber) -> Map<PortNumber, Port> {
+  state.ports.filter((each, _) => each == number)
 }

@@ -1,4 +1,5 @@
 // These tests run the real main on a simulated network, disk and clock.
+import tasks
 import server/scenarios { checkpoint, close, power_loss, send_sigterm, start, write_bytes }
 
 with scenarios
@@ -19,21 +20,65 @@ fn send(connection: Str, request: Str) -> Text {
 
 test "one client sees the speed that another has set" {
   with_server(ports: 2, () => {
-    expect send("ann", "SPEED 2 10G") == "OK 1\nport 2 10G"
+    expect send("ann", "SPEED 2 10G") == "OK 1\nport 2 10G -"
     expect send("ann", "SPEED 3 10G") == "ERR no_such_port the chassis has no port 3"
-    expect send("bo", "FREE") == "OK 2\nport 1 1G\nport 2 10G"
+    expect send("bo", "FREE") == "OK 2\nport 1 1G -\nport 2 10G -"
   })
 }
 
 test "confirmed changes survive a power failure and a restart" {
   with_server(ports: 2, () => {
-    expect send("before", "SPEED 1 2.5G") == "OK 1\nport 1 2.5G"
+    expect send("before", "SPEED 1 2.5G") == "OK 1\nport 1 2.5G -"
     power_loss()
     start([])
-    expect send("between", "SPEED 2 100M") == "OK 1\nport 2 100M"
+    expect send("between", "SPEED 2 100M") == "OK 1\nport 2 100M -"
     send_sigterm()
     start([])
-    expect send("after", "FREE") == "OK 2\nport 1 2.5G\nport 2 100M"
+    expect send("after", "FREE") == "OK 2\nport 1 2.5G -\nport 2 100M -"
+  })
+}
+
+// ## Bundles
+
+test "bundles are listed by name, and their ports are no longer free" {
+  with_server(ports: 4, () => {
+    expect send("ann", "BUNDLES") == "OK 0"
+    expect send("ann", "ADD 4 uplink") == "OK 2\nport 4 1G uplink\nbundle uplink 1G 4"
+    expect send("ann", "ADD 1 Uplink") == "OK 2\nport 1 1G uplink\nbundle uplink 1G 1 4"
+    expect send("ann", "SPEED 2 25G") == "OK 1\nport 2 25G -"
+    expect send("ann", "ADD 2 core") == "OK 2\nport 2 25G core\nbundle core 25G 2"
+    expect send("bo", "BUNDLES") == "OK 2\nbundle core 25G 2\nbundle uplink 1G 1 4"
+    expect send("bo", "FREE") == "OK 1\nport 3 1G -"
+  })
+}
+
+test "a bundled port can't change its speed or join a bundle" {
+  request = each("SPEED 1 10G", "SPEED 1 1G", "ADD 1 core", "ADD 1 uplink")
+  with_server(ports: 1, () => {
+    _ = send("ann", "ADD 1 uplink")
+    expect send("bo", request) == "ERR bundled port 1 is in uplink"
+    expect send("bo", "BUNDLES") == "OK 1\nbundle uplink 1G 1"
+  })
+}
+
+test "a port can't join a bundle of another speed" {
+  with_server(ports: 2, () => {
+    _ = send("ann", "ADD 1 uplink\nSPEED 2 10G")
+    expect send("ann", "ADD 2 uplink") == "ERR speed_mismatch the port is 10G and the bundle is 1G"
+    expect send("ann", "FREE") == "OK 1\nport 2 10G -"
+  })
+}
+
+test "of three clients who race for a bundle's eighth place, one gets it" {
+  with_server(ports: 10, () => {
+    for number in 1..=7 { _ = send("ann", "ADD {number} uplink") }
+    replies = simulate(only: [], () => {
+      tasks.map([8, 9, 10], number => send("client-{number}", "ADD {number} uplink"))
+    })
+
+    expect replies.count(reply => reply == "ERR bundle_full uplink already has 8 ports") == 2
+    winner = 8 + (replies.find_where(reply => reply.starts_with("OK")) else panic("nobody won"))
+    expect send("ann", "BUNDLES") == "OK 1\nbundle uplink 1G 1 2 3 4 5 6 7 {winner}"
   })
 }
 
@@ -42,7 +87,7 @@ test "confirmed changes survive a power failure and a restart" {
 test "requests that are sent together are answered in order, and blank lines are skipped" {
   with_server(ports: 1, () => {
     expect send("ann", "speed 1 5g\r\n\r\n \t\nSPEED 1\n  Free ")
-      == "OK 1\nport 1 5G\nERR usage SPEED port speed\nOK 1\nport 1 5G"
+      == "OK 1\nport 1 5G -\nERR usage SPEED port speed\nOK 1\nport 1 5G -"
   })
 }
 
@@ -51,7 +96,7 @@ test "an unknown command or an overlong line closes the connection, and later li
   with_server(ports: 1, () => {
     reply = write_bytes("stranger", "{line}\nSPEED 1 10G\n", 1s)
     expect reply.bytes().starts_with("ERR {code} ") and reply.is_closed()
-    expect send("ann", "FREE") == "OK 1\nport 1 1G"
+    expect send("ann", "FREE") == "OK 1\nport 1 1G -"
   })
 }
 
@@ -59,13 +104,13 @@ test "a line that's cut off by a disconnection isn't run" {
   with_server(ports: 1, () => {
     expect write_bytes("ann", "SPEED 1 10G", 1s).bytes().is_empty()
     close("ann")
-    expect send("bo", "FREE") == "OK 1\nport 1 1G"
+    expect send("bo", "FREE") == "OK 1\nport 1 1G -"
   })
 }
 
 test "a shutdown doesn't wait for an idle client" {
   with_server(ports: 1, () => {
-    expect send("ann", "FREE") == "OK 1\nport 1 1G"
+    expect send("ann", "FREE") == "OK 1\nport 1 1G -"
     since = checkpoint()
     send_sigterm()
     expect since.exit_codes() == [0]

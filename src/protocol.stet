@@ -1,13 +1,13 @@
 // The words of the protocol: how a line becomes a request, and how each reply is written.
 must not panic
 
-import ./chassis { Refusal }
+import ./chassis { Bundle, Port, Refusal }
 import ./commands { Command, Report }
-import ./terms { PortNumber, Speed }
+import ./terms { BundleName, PortNumber, Speed }
 
-pub type Request = change(Command) | list_free_ports
+pub type Request = change(Command) | list_bundles | list_free_ports
 
-pub type BadRequest = unknown_command | usage(Text) | bad_port | bad_speed
+pub type BadRequest = unknown_command | usage(Text) | bad_port | bad_speed | bad_name
 
 // Upper and lower case are the same in every word.
 pub fn parse(line: [u8]) -> Request {
@@ -15,6 +15,10 @@ pub fn parse(line: [u8]) -> Request {
   match text.words().list() {
     ["speed", port, speed] => :change(:set_speed(parse_port(port), parse_speed(speed)))
     ["speed", ..] => fail BadRequest.usage("SPEED port speed")
+    ["add", port, bundle] => :change(:add(parse_port(port), parse_name(bundle)))
+    ["add", ..] => fail BadRequest.usage("ADD port bundle")
+    ["bundles"] => :list_bundles
+    ["bundles", ..] => fail BadRequest.usage("BUNDLES")
     ["free"] => :list_free_ports
     ["free", ..] => fail BadRequest.usage("FREE")
     else => fail BadRequest.unknown_command
@@ -31,28 +35,49 @@ fn parse_speed(word: Str) -> Speed {
     else fail BadRequest.bad_speed
 }
 
+fn parse_name(word: Str) -> BundleName { BundleName.of(word) else fail BadRequest.bad_name }
+
 // ## Replies
 
 pub fn report_reply(report: Report) -> Text {
-  var reply = "OK {report.ports.size}\n"
-  for number, port in report.ports { reply.add("port {number} {port.speed.label}\n") }
+  var reply = "OK {report.ports.size + report.bundles.size}\n"
+  for number, port in report.ports { reply.add(port_line(number, port)) }
+  for bundle in report.bundles { reply.add(bundle_line(bundle)) }
   reply
+}
+
+fn port_line(number: PortNumber, port: Port) -> Text {
+  "port {number} {port.speed.label} {port.bundle else "-"}\n"
+}
+
+fn bundle_line(bundle: Bundle) -> Text {
+  var line = "bundle {bundle.name} {bundle.speed?.label else "-"}"
+  for number in bundle.members { line.add(" {number}") }
+  line + "\n"
 }
 
 pub fn refusal_reply(refusal: Refusal) -> Text {
   match refusal {
     :no_such_port(number) => "ERR no_such_port the chassis has no port {number}\n"
+    :bundled(number, name) => "ERR bundled port {number} is in {name}\n"
+    :bundle_full(name) => "ERR bundle_full {name} already has {chassis.max_members} ports\n"
+    :speed_mismatch(port_speed, bundle_speed) => {
+      "ERR speed_mismatch the port is {port_speed.label} and the bundle is {bundle_speed.label}\n"
+    }
   }
 }
 
 pub fn bad_request_reply(problem: BadRequest) -> Text {
   match problem {
-    :unknown_command => "ERR unknown_command use SPEED or FREE\n"
+    :unknown_command => "ERR unknown_command use SPEED, ADD, BUNDLES or FREE\n"
     :usage(form) => "ERR usage {form}\n"
     :bad_port => "ERR bad_port a port is a number from 1 to {terms.max_ports}\n"
     :bad_speed => {
       labels = Speed.all.map(speed => speed.label).join(" ")
       "ERR bad_speed a speed is one of {labels}\n"
+    }
+    :bad_name => {
+      "ERR bad_name use up to {terms.max_name_size} of [a-z0-9._-], beginning with a letter\n"
     }
   }
 }

@@ -15,3 +15,13 @@ test "each speed is read as it's written" {
 test "no other speed is accepted" {
   expect parse("SPEED 1 {each("3G", "10", "G", "10GG", "0G")}") fails BadRequest.bad_speed
 }
+
+test "a bundle's name is folded to lower case" {
+  name = each("a", "Port-Channel_1.2", "z".repeat(32))
+  expect parse("ADD 1 {name}") is :change(:add(1, read_name)) and read_name == name.lower_ascii()
+}
+
+test "a name begins with a letter, and is short and plain" {
+  name = each("1", "10G", "-", "a/b", "café", "a\u{1b}", "z".repeat(33))
+  expect parse("ADD 1 {name}") fails BadRequest.bad_name
+}

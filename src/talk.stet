@@ -47,7 +47,8 @@ pub fn handle_connection(edit connection: listener.Connection) {
 fn carry_out(request: Request) -> Report {
   match request {
     :change(command) => engine.execute(command)
-    :list_free_ports => Report { ports: engine.current_chassis().ports }
+    :list_bundles => Report { bundles: engine.current_chassis().bundles() }
+    :list_free_ports => Report { ports: engine.current_chassis().free_ports() }
   }
 }
 

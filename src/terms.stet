@@ -2,6 +2,7 @@
 // command line or the disk.
 
 pub const max_ports = 4_096
+pub const max_name_size = 32
 
 pub type PortNumber = Int where 1 <= it <= max_ports
 
@@ -18,4 +19,13 @@ pub table Speed | label: Str {
   gbit_200      | "200G"
   gbit_400      | "400G"
   gbit_800      | "800G"
+}
+
+pub type BundleName = Text where is_bundle_name(it)
+
+// A name begins with a letter, so that it can't be mistaken for a port, a speed or a reply's "-".
+fn is_bundle_name(text: Str) -> Bool {
+  1 <= text.size <= max_name_size
+    and text[0] is 'a'..='z'
+    and text.bytes.all(c => c is 'a'..='z' | '0'..='9' | '-' | '_' | '.')
 }

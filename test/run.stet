@@ -22,7 +22,7 @@ fn main() {
   for _ in 0..100 { clients.push(net.connect("127.0.0.1", port)) }
   for at, client in clients { client.add("SPEED {at + 1} 10G\n".bytes) }
   for at, client in clients {
-    if (client.next() else []) != "OK 1\nport {at + 1} 10G\n" { panic("wrong reply") }
+    if (client.next() else []) != "OK 1\nport {at + 1} 10G -\n" { panic("wrong reply") }
   }
 
   // On Windows, :term is a kill.
