@@ -20,6 +20,7 @@ pub data Bundle { name: BundleName, speed: Speed?, members: List<PortNumber> }
 pub type Refusal =
   | no_such_port(PortNumber)
   | bundled(PortNumber, BundleName)
+  | not_a_member(PortNumber, BundleName)
   | bundle_full(BundleName)
   | speed_mismatch(port_speed: Speed, bundle_speed: Speed)
 
@@ -81,4 +82,12 @@ pub fn Chassis.add(edit self, number: PortNumber, name: BundleName) {
   }
 
   @ports[number] = Port { speed, bundle: name }
+}
+
+// The caller names the bundle too, so that a request that's out of date can't take the port out of
+// one that it has joined since.
+pub fn Chassis.remove(edit self, number: PortNumber, name: BundleName) {
+  edit port = @ports.get(number) else fail Refusal.no_such_port(number)
+  if port.bundle != name { fail Refusal.not_a_member(number, name) }
+  port.bundle = none
 }

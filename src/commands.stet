@@ -6,7 +6,10 @@ import bytes { Bytes }
 import ./chassis { Bundle, Chassis, Port }
 import ./terms { BundleName, PortNumber, Speed }
 
-pub type Command = set_speed(PortNumber, Speed) | add(PortNumber, BundleName)
+pub type Command =
+  | set_speed(PortNumber, Speed)
+  | add(PortNumber, BundleName)
+  | remove(PortNumber, BundleName)
 
 pub Command is Bytes { is_saved = true }
 
@@ -22,6 +25,10 @@ pub fn apply(edit state: Chassis, command: Command) -> Report {
     }
     :add(number, name) => {
       state.add(number, name)
+      Report { ports: only_port(state, number), bundles: [state.bundle(name)] }
+    }
+    :remove(number, name) => {
+      state.remove(number, name)
       Report { ports: only_port(state, number), bundles: [state.bundle(name)] }
     }
   }

@@ -82,6 +82,24 @@ test "of three clients who race for a bundle's eighth place, one gets it" {
   })
 }
 
+test "a removed port keeps its speed, and a bundle ends with its last port" {
+  with_server(ports: 3, () => {
+    _ = send("ann", "SPEED 1 10G\nSPEED 2 10G\nADD 1 uplink\nADD 2 uplink")
+    expect send("ann", "REMOVE 1 uplink") == "OK 2\nport 1 10G -\nbundle uplink 10G 2"
+    expect send("ann", "REMOVE 2 uplink") == "OK 2\nport 2 10G -\nbundle uplink -"
+    expect send("ann", "BUNDLES") == "OK 0"
+    expect send("ann", "ADD 3 uplink") == "OK 2\nport 3 1G uplink\nbundle uplink 1G 3"
+  })
+}
+
+test "a late removal doesn't take a port out of the bundle that it has joined since" {
+  with_server(ports: 1, () => {
+    _ = send("ann", "ADD 1 uplink\nREMOVE 1 uplink\nADD 1 core")
+    expect send("bo", "REMOVE 1 uplink") == "ERR not_a_member port 1 isn't in uplink"
+    expect send("bo", "BUNDLES") == "OK 1\nbundle core 1G 1"
+  })
+}
+
 // ## Connections
 
 test "requests that are sent together are answered in order, and blank lines are skipped" {

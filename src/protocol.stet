@@ -17,6 +17,8 @@ pub fn parse(line: [u8]) -> Request {
     ["speed", ..] => fail BadRequest.usage("SPEED port speed")
     ["add", port, bundle] => :change(:add(parse_port(port), parse_name(bundle)))
     ["add", ..] => fail BadRequest.usage("ADD port bundle")
+    ["remove", port, bundle] => :change(:remove(parse_port(port), parse_name(bundle)))
+    ["remove", ..] => fail BadRequest.usage("REMOVE port bundle")
     ["bundles"] => :list_bundles
     ["bundles", ..] => fail BadRequest.usage("BUNDLES")
     ["free"] => :list_free_ports
@@ -60,6 +62,7 @@ pub fn refusal_reply(refusal: Refusal) -> Text {
   match refusal {
     :no_such_port(number) => "ERR no_such_port the chassis has no port {number}\n"
     :bundled(number, name) => "ERR bundled port {number} is in {name}\n"
+    :not_a_member(number, name) => "ERR not_a_member port {number} isn't in {name}\n"
     :bundle_full(name) => "ERR bundle_full {name} already has {chassis.max_members} ports\n"
     :speed_mismatch(port_speed, bundle_speed) => {
       "ERR speed_mismatch the port is {port_speed.label} and the bundle is {bundle_speed.label}\n"
@@ -69,7 +72,7 @@ pub fn refusal_reply(refusal: Refusal) -> Text {
 
 pub fn bad_request_reply(problem: BadRequest) -> Text {
   match problem {
-    :unknown_command => "ERR unknown_command use SPEED, ADD, BUNDLES or FREE\n"
+    :unknown_command => "ERR unknown_command use SPEED, ADD, REMOVE, BUNDLES or FREE\n"
     :usage(form) => "ERR usage {form}\n"
     :bad_port => "ERR bad_port a port is a number from 1 to {terms.max_ports}\n"
     :bad_speed => {
