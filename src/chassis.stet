@@ -19,6 +19,7 @@ pub data Bundle { name: BundleName, speed: Speed?, members: List<PortNumber> }
 
 pub type Refusal =
   | no_such_port(PortNumber)
+  | no_such_bundle(BundleName)
   | bundled(PortNumber, BundleName)
   | not_a_member(PortNumber, BundleName)
   | bundle_full(BundleName)
@@ -90,4 +91,11 @@ pub fn Chassis.remove(edit self, number: PortNumber, name: BundleName) {
   edit port = @ports.get(number) else fail Refusal.no_such_port(number)
   if port.bundle != name { fail Refusal.not_a_member(number, name) }
   port.bundle = none
+}
+
+pub fn Chassis.set_bundle_speed(edit self, name: BundleName, speed: Speed) {
+  if @members(name).is_empty() { fail Refusal.no_such_bundle(name) }
+  for _, edit port in @ports {
+    if port.bundle == name { port.speed = speed }
+  }
 }

@@ -10,6 +10,7 @@ pub type Command =
   | set_speed(PortNumber, Speed)
   | add(PortNumber, BundleName)
   | remove(PortNumber, BundleName)
+  | set_bundle_speed(BundleName, Speed)
 
 pub Command is Bytes { is_saved = true }
 
@@ -30,6 +31,10 @@ pub fn apply(edit state: Chassis, command: Command) -> Report {
     :remove(number, name) => {
       state.remove(number, name)
       Report { ports: only_port(state, number), bundles: [state.bundle(name)] }
+    }
+    :set_bundle_speed(name, speed) => {
+      state.set_bundle_speed(name, speed)
+      Report { ports: state.members(name), bundles: [state.bundle(name)] }
     }
   }
 }

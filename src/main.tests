@@ -100,6 +100,34 @@ test "a late removal doesn't take a port out of the bundle that it has joined si
   })
 }
 
+test "a bundle's new speed reaches all of its ports and no others" {
+  with_server(ports: 4, () => {
+    _ = send("ann", "ADD 1 uplink\nADD 2 core\nADD 3 uplink")
+    expect send("ann", "BUNDLE-SPEED uplink 40G")
+      == "OK 3\nport 1 40G uplink\nport 3 40G uplink\nbundle uplink 40G 1 3"
+    expect send("ann", "BUNDLE-SPEED edge 40G") == "ERR no_such_bundle no port is in edge"
+    expect send("bo", "BUNDLES") == "OK 2\nbundle core 1G 2\nbundle uplink 40G 1 3"
+    expect send("bo", "FREE") == "OK 1\nport 4 1G -"
+  })
+}
+
+test "a port that's added during a change of speed is either changed too or refused" {
+  with_server(ports: 2, () => {
+    _ = send("ann", "ADD 1 uplink")
+    (added, changed) = simulate(only: [], () => {
+      tasks.all(() => send("bo", "ADD 2 uplink"), () => send("cy", "BUNDLE-SPEED uplink 10G"))
+    })
+
+    if added.starts_with("OK") {
+      expect added == "OK 2\nport 2 1G uplink\nbundle uplink 1G 1 2"
+      expect changed == "OK 3\nport 1 10G uplink\nport 2 10G uplink\nbundle uplink 10G 1 2"
+    } else {
+      expect added == "ERR speed_mismatch the port is 1G and the bundle is 10G"
+      expect changed == "OK 2\nport 1 10G uplink\nbundle uplink 10G 1"
+    }
+  })
+}
+
 // ## Connections
 
 test "requests that are sent together are answered in order, and blank lines are skipped" {

@@ -19,6 +19,10 @@ pub fn parse(line: [u8]) -> Request {
     ["add", ..] => fail BadRequest.usage("ADD port bundle")
     ["remove", port, bundle] => :change(:remove(parse_port(port), parse_name(bundle)))
     ["remove", ..] => fail BadRequest.usage("REMOVE port bundle")
+    ["bundle-speed", bundle, speed] => {
+      :change(:set_bundle_speed(parse_name(bundle), parse_speed(speed)))
+    }
+    ["bundle-speed", ..] => fail BadRequest.usage("BUNDLE-SPEED bundle speed")
     ["bundles"] => :list_bundles
     ["bundles", ..] => fail BadRequest.usage("BUNDLES")
     ["free"] => :list_free_ports
@@ -61,6 +65,7 @@ fn bundle_line(bundle: Bundle) -> Text {
 pub fn refusal_reply(refusal: Refusal) -> Text {
   match refusal {
     :no_such_port(number) => "ERR no_such_port the chassis has no port {number}\n"
+    :no_such_bundle(name) => "ERR no_such_bundle no port is in {name}\n"
     :bundled(number, name) => "ERR bundled port {number} is in {name}\n"
     :not_a_member(number, name) => "ERR not_a_member port {number} isn't in {name}\n"
     :bundle_full(name) => "ERR bundle_full {name} already has {chassis.max_members} ports\n"
@@ -72,7 +77,8 @@ pub fn refusal_reply(refusal: Refusal) -> Text {
 
 pub fn bad_request_reply(problem: BadRequest) -> Text {
   match problem {
-    :unknown_command => "ERR unknown_command use SPEED, ADD, REMOVE, BUNDLES or FREE\n"
+    :unknown_command =>
+      "ERR unknown_command use SPEED, ADD, REMOVE, BUNDLE-SPEED, BUNDLES or FREE\n"
     :usage(form) => "ERR usage {form}\n"
     :bad_port => "ERR bad_port a port is a number from 1 to {terms.max_ports}\n"
     :bad_speed => {

@@ -25,3 +25,10 @@ test "a name begins with a letter, and is short and plain" {
   name = each("1", "10G", "-", "a/b", "café", "a\u{1b}", "z".repeat(33))
   expect parse("ADD 1 {name}") fails BadRequest.bad_name
 }
+
+test "a command with too few or too many words is told its form" {
+  form =
+    each("SPEED port speed", "ADD port bundle", "REMOVE port bundle", "BUNDLE-SPEED bundle speed")
+  expect parse("{form.cut(' ').0}{each("", " 1", " 1 2 3")}") fails BadRequest(:usage(told))
+    and told == form
+}
