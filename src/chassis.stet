@@ -26,9 +26,9 @@ pub type Refusal =
   | speed_mismatch(port_speed: Speed, bundle_speed: Speed)
 
 pub fn Chassis.new(last: PortNumber) -> Chassis {
-  var ports = Map<PortNumber, Port>()
-  for number in 1..=last { ports[number] = Port {} }
-  Chassis { ports }
+  var chassis = Chassis { ports: Map() }
+  chassis.grow_to(last)
+  chassis
 }
 
 // ## Reading
@@ -97,5 +97,12 @@ pub fn Chassis.set_bundle_speed(edit self, name: BundleName, speed: Speed) {
   if @members(name).is_empty() { fail Refusal.no_such_bundle(name) }
   for _, edit port in @ports {
     if port.bundle == name { port.speed = speed }
+  }
+}
+
+// Adds the ports up to `last` that the chassis doesn't have yet.
+pub fn Chassis.grow_to(edit self, last: PortNumber) {
+  for number in 1..=last {
+    if not @ports.has(number) { @ports[number] = Port {} }
   }
 }

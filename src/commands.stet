@@ -11,6 +11,7 @@ pub type Command =
   | add(PortNumber, BundleName)
   | remove(PortNumber, BundleName)
   | set_bundle_speed(BundleName, Speed)
+  | grow_to(PortNumber)  // No request makes this one. It comes from --ports, at a start.
 
 pub Command is Bytes { is_saved = true }
 
@@ -35,6 +36,10 @@ pub fn apply(edit state: Chassis, command: Command) -> Report {
     :set_bundle_speed(name, speed) => {
       state.set_bundle_speed(name, speed)
       Report { ports: state.members(name), bundles: [state.bundle(name)] }
+    }
+    :grow_to(last) => {
+      state.grow_to(last)
+      Report {}
     }
   }
 }

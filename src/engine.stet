@@ -1,6 +1,7 @@
 // The state machine that owns the chassis. It runs one command at a time, whichever client sent it,
 // and answers once the command is on disk.
 import error
+import server/config
 import server/state_machine
 import ./chassis { Chassis, Refusal }
 import ./commands { Command, Report }
@@ -20,8 +21,23 @@ pub fn run(folder: Path, last_port: PortNumber, serve: concurrent fn() fails err
     () => Chassis.new(last_port),
     execute: (edit state, command) => commands.apply(edit state, command),
     look_up: (state, _) => copy state,
-    serve: serve,
+    serve: () => {
+      match_port_count(last_port)
+      serve()
+    },
   )
+}
+
+// A saved chassis can gain ports. It can't lose any, since their settings would go with them.
+fn match_port_count(wanted: PortNumber) {
+  saved = current_chassis().ports.size
+  if wanted < saved {
+    fail config.exit_error(2, "--ports is {wanted}, but the saved chassis has {saved} ports")
+  }
+
+  if wanted > saved {
+    _ = execute(:grow_to(wanted)) catch Refusal(_) { panic("growth is never refused") }
+  }
 }
 
 pub fn execute(command: Command) -> Report { state_machine.execute(Engine, command) }

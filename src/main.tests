@@ -1,6 +1,8 @@
 // These tests run the real main on a simulated network, disk and clock.
 import tasks
-import server/scenarios { checkpoint, close, power_loss, send_sigterm, start, write_bytes }
+import server/scenarios {
+  checkpoint, close, power_loss, run_command, send_sigterm, start, write_bytes,
+}
 
 with scenarios
 
@@ -35,6 +37,22 @@ test "confirmed changes survive a power failure and a restart" {
     send_sigterm()
     start([])
     expect send("after", "FREE") == "OK 2\nport 1 2.5G -\nport 2 100M -"
+  })
+}
+
+test "a restart can add ports, but can't drop any" {
+  with_server(ports: 1, () => {
+    _ = send("before", "ADD 1 uplink")
+    start(arguments(ports: 3))
+    expect send("grown", "ADD 3 uplink") == "OK 2\nport 3 1G uplink\nbundle uplink 1G 1 3"
+    send_sigterm()
+
+    shrunk = run_command(arguments(ports: 2).join(" "))
+    expect shrunk.exit_code == 2
+    expect shrunk.stderr.contains("--ports is 2, but the saved chassis has 3 ports")
+
+    start(arguments(ports: 3))
+    expect send("after", "BUNDLES\nFREE") == "OK 1\nbundle uplink 1G 1 3\nOK 1\nport 2 1G -"
   })
 }
 
