@@ -3,6 +3,7 @@ import tasks
 import server/scenarios {
   checkpoint, close, power_loss, run_command, send_sigterm, start, write_bytes,
 }
+import ./model { Model, Step }
 
 with scenarios
 
@@ -179,5 +180,16 @@ test "a shutdown doesn't wait for an idle client" {
     send_sigterm()
     expect since.exit_codes() == [0]
     expect checkpoint().at - since.at < 1_000
+  })
+}
+
+// ## Against the model
+
+test "the server gives the model's replies" (filled: model.Number, steps: List<Step>) {
+  script = model.filling_steps(filled) + steps + [Step.bundles, Step.free]
+  var plain = Model {}
+  expected = script.map(step => plain.reply_to(step))
+  with_server(model.port_count, () => {
+    expect send("ann", script.map(step => step.line()).join("\n")) == expected.join("\n")
   })
 }

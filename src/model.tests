@@ -1,0 +1,104 @@
+// A plain model of the server, written from SPEC.md and README.md. It calls none of the server's
+// code, and keeps its data the other way round: each bundle has a speed and a list of members.
+
+// There are few values, so that requests often meet. The chassis lacks the last port.
+pub const port_count = 10
+
+pub type Number = Int where 1 <= it <= port_count + 1
+pub type Name = core | uplink
+
+pub table Rate | label: Str {
+  slow         | "1G"
+  fast         | "10G"
+}
+
+pub type Step =
+  | speed(Number, Rate)
+  | add(Number, Name)
+  | remove(Number, Name)
+  | bundle_speed(Name, Rate)
+  | bundles
+  | free
+
+pub fn Step.line(self) -> Text {
+  match self {
+    :speed(number, rate) => "SPEED {number} {rate.label}"
+    :add(number, name) => "ADD {number} {name.name}"
+    :remove(number, name) => "REMOVE {number} {name.name}"
+    :bundle_speed(name, rate) => "BUNDLE-SPEED {name.name} {rate.label}"
+    :bundles => "BUNDLES"
+    :free => "FREE"
+  }
+}
+
+// Puts the first ports in uplink, since random steps would seldom fill a bundle.
+pub fn filling_steps(count: Number) -> List<Step> {
+  List.filled_by(count, at => Step.add(at + 1, :uplink))
+}
+
+data Group { rate: Rate, members: List<Number> }
+
+pub data Model {
+  free: Map<Number, Rate> = Map.of_pairs(List.filled_by(port_count, at => (at + 1, Rate.slow))),
+  groups: Map<Name, Group> = Map(),
+}
+
+// Takes a step, and returns the reply that the server should give.
+pub fn Model.reply_to(edit self, step: Step) -> Text {
+  if step is :speed(number, _) | :add(number, _) | :remove(number, _) and number > port_count {
+    return "ERR no_such_port the chassis has no port {number}"
+  }
+
+  if step is :speed(number, _) | :add(number, _) and @owner(number) is some(owner) {
+    return "ERR bundled port {number} is in {owner.name}"
+  }
+
+  match step {
+    :speed(number, rate) => {
+      @free[number] = rate
+      ok([@port_line(number)])
+    }
+    :add(number, name) => {
+      rate = @free[number]
+      edit group = @groups.get_or_insert(name, Group { rate, members: [] })
+      if group.members.size == 8 { return "ERR bundle_full {name.name} already has 8 ports" }
+      if group.rate != rate {
+        return "ERR speed_mismatch the port is {rate.label} and the bundle is {group.rate.label}"
+      }
+
+      group.members = (group.members + [number]).sorted()
+      @free.swap_remove(number)
+      ok([@port_line(number), @bundle_line(name)])
+    }
+    :remove(number, name) => {
+      if @owner(number) != name { return "ERR not_a_member port {number} isn't in {name.name}" }
+      @free[number] = @groups[name].rate
+      @groups[name].members.retain(member => member != number)
+      @groups.retain((_, group) => not group.members.is_empty())
+      ok([@port_line(number), @bundle_line(name)])
+    }
+    :bundle_speed(name, rate) => {
+      if not @groups.has(name) { return "ERR no_such_bundle no port is in {name.name}" }
+      @groups[name].rate = rate
+      ok(@groups[name].members.map(number => @port_line(number)) + [@bundle_line(name)])
+    }
+    :bundles => ok(@groups.keys().map(name => @bundle_line(name)).sorted())
+    :free => ok(@free.keys().sorted().map(number => @port_line(number)))
+  }
+}
+
+fn Model.owner(self, number: Number) -> Name? {
+  @groups.keys().first_where(name => @groups[name].members.has(number))
+}
+
+fn Model.port_line(self, number: Number) -> Text {
+  name = @owner(number) else return "port {number} {@free[number].label} -"
+  "port {number} {@groups[name].rate.label} {name.name}"
+}
+
+fn Model.bundle_line(self, name: Name) -> Text {
+  group = @groups.get(name) else return "bundle {name.name} -"
+  "bundle {name.name} {group.rate.label} {group.members.map(number => "{number}").join(" ")}"
+}
+
+fn ok(lines: [Text]) -> Text { "OK {lines.size}" + lines.map(line => "\n{line}").join("") }
