@@ -1,4 +1,5 @@
 // These tests run the real main on a simulated network, disk and clock.
+import concurrency_check { Call, Timing }
 import tasks
 import server/scenarios {
   checkpoint, close, power_loss, run_command, send_sigterm, start, write_bytes,
@@ -191,5 +192,39 @@ test "the server gives the model's replies" (filled: model.Number, steps: List<S
   expected = script.map(step => plain.reply_to(step))
   with_server(model.port_count, () => {
     expect send("ann", script.map(step => step.line()).join("\n")) == expected.join("\n")
+  })
+}
+
+type History = List<Call<Step, Text>>
+
+// Leaves one place in uplink, and returns a model in the same state.
+fn nearly_fill_uplink() -> Model {
+  var plain = Model {}
+  for step in model.filling_steps(7) { expect send("setup", step.line()) == plain.reply_to(step) }
+  plain
+}
+
+// Takes the steps one after another on the named connection, and records when each began and ended.
+fn run_client(connection: Str, steps: [Step]) -> History {
+  timing = Timing { gaps: [0s, 0s, 1ms, 150ms] }
+  steps.map(step => concurrency_check.call(step, timing, _ => send(connection, step.line())))
+}
+
+test "the replies to clients who act at once are those of some serial order" {
+  with_server(model.port_count, () => {
+    first = nearly_fill_uplink()
+    var histories = simulate(only: [], () => {
+      tasks.map_index(
+        4,
+        i => run_client("client-{i}", List.filled_by(4, _ => model.contested_step())),
+      )
+    })
+
+    histories.push(run_client("operator", [Step.bundles, Step.free]))
+    expect concurrency_check.find_violation(
+      first,
+      concurrency_check.merge(histories),
+      (edit plain, call) => plain.reply_to(call.request) == call.result,
+    ) is none
   })
 }

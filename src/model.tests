@@ -1,5 +1,6 @@
 // A plain model of the server, written from SPEC.md and README.md. It calls none of the server's
 // code, and keeps its data the other way round: each bundle has a speed and a list of members.
+import sim
 
 // There are few values, so that requests often meet. The chassis lacks the last port.
 pub const port_count = 10
@@ -34,6 +35,22 @@ pub fn Step.line(self) -> Text {
 // Puts the first ports in uplink, since random steps would seldom fill a bundle.
 pub fn filling_steps(count: Number) -> List<Step> {
   List.filled_by(count, at => Step.add(at + 1, :uplink))
+}
+
+// Picks a step that's likely to collide with others, once uplink has the first seven ports.
+pub fn contested_step() -> Step {
+  number: Number = 7 + Sim.below(3)
+  name = sim.one_of([Name.uplink, Name.uplink, Name.core])
+  rate = sim.one_of(Rate.all)
+  sim.one_of([
+    Step.speed(number, rate),
+    Step.add(number, name),
+    Step.add(number, name),
+    Step.remove(number, name),
+    Step.bundle_speed(name, rate),
+    Step.bundles,
+    Step.free,
+  ])
 }
 
 data Group { rate: Rate, members: List<Number> }
