@@ -2,7 +2,8 @@
 import concurrency_check { Call, Timing }
 import tasks
 import server/scenarios {
-  checkpoint, close, power_loss, run_command, send_sigterm, start, write_bytes,
+  checkpoint, close, power_loss, run_command, send_sigterm, set_disk_fault, start, wait,
+  write_bytes,
 }
 import ./model { Model, Step }
 
@@ -210,6 +211,16 @@ fn run_client(connection: Str, steps: [Step]) -> History {
   steps.map(step => concurrency_check.call(step, timing, _ => send(connection, step.line())))
 }
 
+// Returns none if the model gives the same replies in some order, and otherwise a call that it
+// can't.
+fn first_unexplained(first: Model, histories: List<History>) -> Call<Step, Text>? {
+  concurrency_check.find_violation(
+    first,
+    concurrency_check.merge(histories),
+    (edit plain, call) => plain.reply_to(call.request) == call.result,
+  )
+}
+
 test "the replies to clients who act at once are those of some serial order" {
   with_server(model.port_count, () => {
     first = nearly_fill_uplink()
@@ -221,10 +232,87 @@ test "the replies to clients who act at once are those of some serial order" {
     })
 
     histories.push(run_client("operator", [Step.bundles, Step.free]))
-    expect concurrency_check.find_violation(
-      first,
-      concurrency_check.merge(histories),
-      (edit plain, call) => plain.reply_to(call.request) == call.result,
-    ) is none
+    expect first_unexplained(first, histories) is none
+  })
+}
+
+// ## Faults
+
+test "a change that the disk has no room for isn't made, and listings go on" {
+  with_server(ports: 2, () => {
+    _ = send("ann", "ADD 1 uplink\nADD 2 uplink")
+    set_disk_fault(:full)
+    expect send("ann", "BUNDLE-SPEED uplink 10G")
+      == "ERR unavailable nothing was changed, so try again later"
+    expect send("ann", "BUNDLES") == "OK 1\nbundle uplink 1G 1 2"
+
+    set_disk_fault(:ok)
+    wait(10s)
+    expect send("ann", "REMOVE 1 uplink") == "OK 2\nport 1 1G -\nbundle uplink 1G 2"
+  })
+}
+
+test "a change that fails to sync is reported as in doubt, and later lines aren't run" {
+  with_server(ports: 2, () => {
+    set_disk_fault(:error)
+    reply = write_bytes("ann", "SPEED 1 10G\nADD 2 uplink\n", 1m)
+    expect reply.bytes() == "ERR unconfirmed the change may or may not have been made\n"
+    expect reply.is_closed()
+
+    set_disk_fault(:ok)
+    start([])
+    expect send("bo", "BUNDLES") == "OK 0"
+  })
+}
+
+test "a shutdown waits for a change that has begun" {
+  with_server(ports: 1, () => {
+    set_disk_fault(:slow(1s))
+    (reply, _) = tasks.all(
+      () => send("ann", "SPEED 1 10G"),
+      () => {
+        wait(100ms)
+        send_sigterm()
+      },
+    )
+    expect reply == "OK 1\nport 1 10G -"
+  })
+}
+
+// Like run_client, but a step may have no result. Each uses a new connection, since a fault may
+// have ended the last.
+fn run_client_through_faults(name: Str, steps: [Step]) -> History {
+  var history: History = []
+  for at, step in steps {
+    call = concurrency_check.call_or_unknown(step, Timing {}, _ => {
+      reply = send("{name}-{at}", step.line())
+      if reply.is_empty() or reply.starts_with("ERR unconfirmed ") { none } else { reply }
+    })
+
+    // A step that's said to have changed nothing is left out, so it can't explain a later reply.
+    if call.result?.starts_with("ERR unavailable ") != true { history.push(call) }
+  }
+
+  history
+}
+
+// This runs many times, with a crash, a power loss, a full disk or a failed sync at each write.
+test "whatever fails, a change is made whole or not at all, and a confirmed one is kept" {
+  with_server(model.port_count, () => {
+    first = nearly_fill_uplink()
+    scripts: List<List<Step>> = [
+      [:bundle_speed(:uplink, :fast), :remove(1, :uplink)],
+      [:add(8, :uplink), :bundles, :speed(9, :fast)],
+    ]
+    var histories = simulate(() => {
+      tasks.map_index(scripts.size, i => run_client_through_faults("client-{i}", scripts[i]))
+    })
+
+    // A failed sync can spoil the writes that follow it, so make one more before the power fails.
+    histories.push(run_client("later", [Step.add(10, :core)]))
+    power_loss()
+    start([])
+    histories.push(run_client("operator", [Step.bundles, Step.free]))
+    expect first_unexplained(first, histories) is none
   })
 }
