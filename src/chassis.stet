@@ -11,6 +11,17 @@ pub const max_members = 8
 pub data Port { speed: Speed = :gbit_1, bundle: BundleName? = none }
 
 pub type Chassis { pub readonly ports: Map<PortNumber, Port> }
+  // **One speed.** Any two ports in the same bundle run at the same speed.
+  // allow(slow-guard): a chassis has at most 4,096 ports, and is read from disk only at a start.
+  claim every _, port in @ports {
+    every _, other in @ports {
+      if port.bundle is not none and other.bundle == port.bundle { other.speed == port.speed }
+    }
+  }
+  // **Eight ports.** No bundle has more.
+  claim every _, port in @ports {
+    port.bundle is none or @ports.values().count(other => other.bundle == port.bundle) <= 8
+  }
 
 pub Chassis is Bytes { is_saved = true }
 
@@ -65,16 +76,52 @@ fn Chassis.free_port(self, number: PortNumber) -> Port {
   port
 }
 
+// ## Terms for claims
+
+spec fn is_free(chassis: Chassis, number: PortNumber) -> Bool {
+  chassis.ports.get(number) is some(port) and port.bundle is none
+}
+
+spec fn has_room(chassis: Chassis, name: BundleName) -> Bool {
+  chassis.ports.values().count(port => port.bundle == name) < 8
+}
+
+spec fn all_members_run_at(chassis: Chassis, name: BundleName, speed: Speed) -> Bool {
+  every _, port in chassis.ports {
+    if port.bundle == name { port.speed == speed }
+  }
+}
+
+spec fn differs_only_at(before: Chassis, after: Chassis, number: PortNumber) -> Bool {
+  every other: PortNumber {
+    other == number or after.ports.get(other) == before.ports.get(other)
+  }
+}
+
 // ## Changing
 // The engine doesn't undo a refused command, so each of these makes all its checks before it edits.
 
 pub fn Chassis.set_speed(edit self, number: PortNumber, speed: Speed) {
+  claim succeeds == is_free(old self, number)
+  claim if succeeds { @ports.get(number) == Port { speed, bundle: none } }
+  claim differs_only_at(old self, self, number)
+
   _ = @free_port(number)
   @ports[number] = Port { speed }
 }
 
 // The first port that's added to a name creates the bundle, and gives it its speed.
 pub fn Chassis.add(edit self, number: PortNumber, name: BundleName) {
+  claim succeeds
+    == (is_free(old self, number)
+      and has_room(old self, name)
+      and all_members_run_at(old self, name, (old @ports)[number].speed))
+  claim if succeeds {
+    @ports.get(number) == Port { ..(old @ports)[number], bundle: name }
+  }
+
+  claim differs_only_at(old self, self, number)
+
   speed = @free_port(number).speed
   bundle = @bundle(name)
   if bundle.members.size >= max_members { fail Refusal.bundle_full(name) }
@@ -88,12 +135,24 @@ pub fn Chassis.add(edit self, number: PortNumber, name: BundleName) {
 // The caller names the bundle too, so that a request that's out of date can't take the port out of
 // one that it has joined since.
 pub fn Chassis.remove(edit self, number: PortNumber, name: BundleName) {
+  claim succeeds == ((old @ports).get(number) is some(was) and was.bundle == name)
+  claim if succeeds {
+    @ports.get(number) == Port { ..(old @ports)[number], bundle: none }
+  }
+
+  claim differs_only_at(old self, self, number)
+
   edit port = @ports.get(number) else fail Refusal.no_such_port(number)
   if port.bundle != name { fail Refusal.not_a_member(number, name) }
   port.bundle = none
 }
 
 pub fn Chassis.set_bundle_speed(edit self, name: BundleName, speed: Speed) {
+  claim succeeds == any _, was in old @ports { was.bundle == name }
+  claim every number, was in old @ports {
+    @ports.get(number) == if was.bundle == name { Port { ..was, speed } } else { was }
+  }
+
   if @members(name).is_empty() { fail Refusal.no_such_bundle(name) }
   for _, edit port in @ports {
     if port.bundle == name { port.speed = speed }
