@@ -45,6 +45,10 @@ pub fn Chassis.new(last: PortNumber) -> Chassis {
 // ## Reading
 
 pub fn Chassis.free_ports(self) -> Map<PortNumber, Port> {
+  claim every number: PortNumber {
+    result.get(number) == if is_free(self, number) { @ports.get(number) } else { none }
+  }
+
   @ports.filter((_, port) => port.bundle is none)
 }
 
@@ -53,6 +57,8 @@ pub fn Chassis.members(self, name: BundleName) -> Map<PortNumber, Port> {
 }
 
 pub fn Chassis.bundle(self, name: BundleName) -> Bundle {
+  claim result.name == name and describes(result, self)
+
   members = @members(name)
   Bundle { name, speed: members.values().first()?.speed, members: members.keys() }
 }
@@ -82,6 +88,10 @@ spec fn is_free(chassis: Chassis, number: PortNumber) -> Bool {
   chassis.ports.get(number) is some(port) and port.bundle is none
 }
 
+pub spec fn is_member(chassis: Chassis, number: PortNumber, name: BundleName) -> Bool {
+  chassis.ports.get(number) is some(port) and port.bundle == name
+}
+
 spec fn has_room(chassis: Chassis, name: BundleName) -> Bool {
   chassis.ports.values().count(port => port.bundle == name) < 8
 }
@@ -96,6 +106,15 @@ spec fn differs_only_at(before: Chassis, after: Chassis, number: PortNumber) -> 
   every other: PortNumber {
     other == number or after.ports.get(other) == before.ports.get(other)
   }
+}
+
+// Says that `bundle` lists just the ports that are in it, with the speed that they all run at.
+pub spec fn describes(bundle: Bundle, chassis: Chassis) -> Bool {
+  (every number in bundle.members { is_member(chassis, number, bundle.name) })
+    and (every number, port in chassis.ports {
+      if port.bundle == bundle.name { bundle.members.has(number) and bundle.speed == port.speed }
+    })
+    and (bundle.speed is none) == (bundle.members.size == 0)
 }
 
 // ## Changing
@@ -135,7 +154,7 @@ pub fn Chassis.add(edit self, number: PortNumber, name: BundleName) {
 // The caller names the bundle too, so that a request that's out of date can't take the port out of
 // one that it has joined since.
 pub fn Chassis.remove(edit self, number: PortNumber, name: BundleName) {
-  claim succeeds == ((old @ports).get(number) is some(was) and was.bundle == name)
+  claim succeeds == is_member(old self, number, name)
   claim if succeeds {
     @ports.get(number) == Port { ..(old @ports)[number], bundle: none }
   }
