@@ -1,33 +1,94 @@
-// A short check of the built server, for what a simulation can't show: real sockets, speed and
-// memory. Add your spec's largest sizes and loads here. Tests of behavior, races and failures go in
-// src/main.tests.
+// Runs the built server on real sockets, with the largest chassis and many clients at once. Tests
+// of behavior, races and failures go in src/main.tests.
 //
-// stet runs this in an empty folder, with the program's path in PROGRAM and a free port in PORT.
-// For more ports, use the next few.
+// It starts in an empty folder, with the program's path in PROGRAM and a free port in PORT.
 import exec
 import net
 import settings
+import tasks
 import unix
+import server/listener
 
-fn main() {
+const port_count = 4_096
+const client_count = 64
+const ports_per_client = port_count / client_count
+
+fn start_server(address: net.Port) -> exec.Child {
   program = Env.get("PROGRAM") else panic("PROGRAM isn't set")
-  port = settings.port("PORT") else panic("PORT isn't set")
-  command =
-    exec.any_program(program, ["--listen", "127.0.0.1:{port}", "--data", "data", "--ports", "100"])
+  command = exec.any_program(program, [
+    "--listen",
+    "127.0.0.1:{address}",
+    "--data",
+    "data",
+    "--ports",
+    "{port_count}",
+  ])
   :started(server) = exec.start(command, exec.Start { output: :pipe, error: :inherit })
     else panic("the server didn't start")
   if Exec.stream(server, :output)?.next() is none { panic("the server didn't start") }
+  server
+}
 
-  var clients = List<net.Conn>()
-  for _ in 0..100 { clients.push(net.connect("127.0.0.1", port)) }
-  for at, client in clients { client.add("SPEED {at + 1} 10G\n".bytes) }
-  for at, client in clients {
-    if (client.next() else []) != "OK 1\nport {at + 1} 10G -\n" { panic("wrong reply") }
+// Sends the requests on a new connection, and returns the lines of the last reply after its "OK n".
+fn ask(address: net.Port, requests: [Text]) -> List<Text> {
+  socket = net.connect("127.0.0.1", address)
+  var connection = listener.wrap_outgoing(socket.id(), 60s), lines = List<Text>()
+  for request in requests {
+    connection.send("{request}\n")
+    head = connection.read_line(200).utf8_lossy()
+    count = head.strip_prefix("OK ")?.to_int() else panic("{request} got {head}")
+    lines.clear()
+    for _ in 0..count { lines.push(connection.read_line(200).utf8_lossy()) }
   }
 
+  lines
+}
+
+// The names are as long as they can be, and sort in the order of their numbers.
+fn name(number: Int) -> Text { "b{number.zero_pad(31)}" }
+
+// Has all the clients work at once, each on its own share of the ports.
+fn for_every_port(address: net.Port, requests_for: fn(Int) -> List<Text>) {
+  scripts = List.filled_by(client_count, client => {
+    List
+      .filled_by(ports_per_client, turn => turn * client_count + client + 1)
+      .flat_map(requests_for)
+  })
+
+  _ = tasks.map(scripts, script => ask(address, script))
+}
+
+fn main() {
+  address = settings.port("PORT") else panic("PORT isn't set")
+  first = start_server(address)
+  if ask(address, ["FREE"]) != List.filled_by(port_count, at => "port {at + 1} 1G -") {
+    panic("a new chassis has the wrong ports")
+  }
+
+  // A bundle for each port makes the longest listing.
+  for_every_port(address, number => [
+    "ADD {number} {name(number)}",
+    "BUNDLE-SPEED {name(number)} 800G",
+  ])
+  singles = List.filled_by(port_count, at => "bundle {name(at + 1)} 800G {at + 1}")
+  listings = tasks.map_index(client_count, _ => ask(address, ["BUNDLES"]))
+  if listings.any(listing => listing != singles) { panic("the bundles are wrong") }
+
+  // Eight clients then share in filling each bundle, and the server is killed.
+  for_every_port(address, number => ["REMOVE {number} {name(number)}", "SPEED {number} 400G"])
+  for_every_port(address, number => ["ADD {number} {name((number - 1) / 8)}"])
+  _ = exec.stop(first, :kill, 10s)
+
+  second = start_server(address)
+  full = List.filled_by(port_count / 8, at => {
+    members = List.filled_by(8, place => "{at * 8 + place + 1}").join(" ")
+    "bundle {name(at)} 400G {members}"
+  })
+
+  if ask(address, ["BUNDLES"]) != full { panic("the bundles are wrong after a kill") }
+
   // On Windows, :term is a kill.
-  stopped = exec.stop(server, :term, 10s)
-  if stopped is not :exited(0) and Process.system() is not :windows {
+  if exec.stop(second, :term, 30s) is not :exited(0) and Process.system() is not :windows {
     panic("the server didn't stop cleanly")
   }
 }
