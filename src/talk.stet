@@ -13,6 +13,7 @@ pub const options: listener.Options = listener.Options {
   idle_timeout: 10m,  // An engineer may be typing the requests by hand.
   shutdown_timeout: 4s,
   files_per_connection: 0,
+  memory_per_connection: 640 << 10,  // A listing of the largest chassis takes about 600 KB.
 }
 
 pub fn handle_connection(edit connection: listener.Connection) {
