@@ -19,3 +19,18 @@
 5. A reply shows the port and its bundle as my request left them, and a refusal changes nothing.
 6. However many of us send requests at once, the replies are those of some one-at-a-time order.
 7. A change that was confirmed is still there after a crash or a restart.
+
+## Other rules
+- Upper and lower case are the same in every word, and a bundle's name is shown in lower case.
+- Ports are listed by number, and bundles by name.
+- A removed port keeps the speed that it had in the bundle.
+- `SPEED` on a bundled port is refused even for the speed that it has, and `ADD` even for the bundle
+  that it's in.
+- If `ADD` could be refused for several reasons, it gives the first of `no_such_port`, `bundled`,
+  `bundle_full` and `speed_mismatch`.
+- A client may send several requests without waiting. They're answered in order, a refusal doesn't
+  stop the later ones, and other clients' requests may run between them.
+- A blank line gets no reply. A last line with no line ending isn't run, since it may be cut short.
+- A connection is closed after ten minutes of silence.
+- A restart with a larger `--ports` adds free ports at 1G. With a smaller one, the server exits with
+  2 and changes nothing.

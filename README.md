@@ -1,6 +1,84 @@
 # Port Bundle Change Server
 
-A TCP server that keeps the port speeds and link-aggregation bundles of a chassis switch.
+A TCP server that keeps the port speeds and link-aggregation bundles of a chassis switch. Any number
+of engineers and scripts can change them at once. Their requests run one at a time, and a change is
+on disk before it's confirmed.
 
     stet build
     tmp/main --listen 127.0.0.1:7000 --data data --ports 48
+
+The ports are numbered from 1, and there can be up to 4,096. Each starts out free, at 1G. There's no
+sign-in, so listen only where everyone may make changes.
+
+## The protocol
+A request is one line. Type it into any TCP client, or from bash:
+
+    $ exec 3<>/dev/tcp/127.0.0.1/7000
+    $ printf '%s\n' 'ADD 1 uplink' 'ADD 2 uplink' 'SPEED 2 10G' 'BUNDLE-SPEED uplink 10G' >&3
+    $ head -n 11 <&3
+    OK 2
+    port 1 1G uplink
+    bundle uplink 1G 1
+    OK 2
+    port 2 1G uplink
+    bundle uplink 1G 1 2
+    ERR bundled port 2 is in uplink
+    OK 3
+    port 1 10G uplink
+    port 2 10G uplink
+    bundle uplink 10G 1 2
+
+| Request | What it does | What the reply shows |
+|-|-|-|
+| `SPEED port speed` | Sets a free port's speed | The port |
+| `ADD port bundle` | Adds a free port to a bundle of the same speed, or starts a new one | The port and the bundle |
+| `REMOVE port bundle` | Frees the port. A bundle ends with its last port | The port and the bundle |
+| `BUNDLE-SPEED bundle speed` | Sets the speed of all its ports | Those ports and the bundle |
+| `BUNDLES` | | Every bundle |
+| `FREE` | | Every port that's in no bundle |
+
+A speed is 100M, 1G, 2.5G, 5G, 10G, 25G, 40G, 50G, 100G, 200G, 400G or 800G. A bundle's name begins
+with a letter, and has up to 32 letters, digits, `.`, `_` and `-`.
+
+A reply is `OK n` followed by n lines, each `port NUMBER SPEED BUNDLE` or `bundle NAME SPEED PORT…`.
+A free port has `-` for its bundle, and a bundle that has just ended has `-` for its speed. Or the
+reply is one line, with `ERR`, a code for scripts and an explanation for people:
+
+| Code | Why |
+|-|-|
+| `no_such_port`, `no_such_bundle` | It doesn't exist |
+| `bundled` | The port is in a bundle, so it can't join one or change speed by itself |
+| `bundle_full`, `speed_mismatch` | The bundle has eight ports, or runs at another speed |
+| `not_a_member` | The port isn't in that bundle |
+| `usage`, `bad_port`, `bad_speed`, `bad_name` | The request is malformed |
+| `unavailable` | The disk is full or failing, or memory is short. Try again later |
+| `unknown_command`, `too_long`, `busy` | The line isn't a command or is over 1,024 bytes, or the server is full. The connection closes |
+| `unconfirmed` | The change may or may not have been saved. The connection closes |
+
+No other error changes anything. After `unconfirmed`, or if no reply comes, check with `BUNDLES` and
+`FREE`.
+
+Stop the server with SIGTERM or Ctrl-C before you upgrade it. After a crash, a new release won't run
+the commands that the old one logged, so start and stop the old one first.
+
+## What's proved
+- A bundle's ports always share one speed, and there are never more than eight. A port can't be in
+  two bundles, since it holds only one bundle's name.
+- A port's speed can be set exactly when the port is free. It can be added exactly when it's free and
+  the bundle has room and no other speed, and removed exactly when it's in that bundle. None of these
+  changes another port.
+- An existing bundle's speed can always be set, and that changes all of its ports and no others.
+- A port stays in its bundle until it's removed from that bundle, and until then only a change to the
+  whole bundle alters its speed.
+- A refused change leaves the chassis as it was. An accepted one reports the port and the bundle that
+  it named, as it left them.
+- The free ports that are found for `FREE` are exactly those in no bundle.
+
+## What's only tested
+- Reading requests, passing each to the right rule, choosing a refusal's reason, writing replies, and
+  the list for `BUNDLES`. These are compared with a plain model on generated requests.
+- That the replies to concurrent clients fit some serial order. The running server is checked under
+  many simulated interleavings.
+- That a change is saved whole or not at all, and a confirmed one is kept, through simulated crashes,
+  power losses and disk faults.
+- That the built server copes with 4,096 ports, 64 clients at once and a kill.
