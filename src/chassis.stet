@@ -58,6 +58,7 @@ pub fn Chassis.members(self, name: BundleName) -> Map<PortNumber, Port> {
 
 pub fn Chassis.bundle(self, name: BundleName) -> Bundle {
   claim result.name == name and describes(result, self)
+  claim result.members.size == @ports.values().count(port => port.bundle == name)
 
   members = @members(name)
   Bundle { name, speed: members.values().first()?.speed, members: members.keys() }
@@ -148,7 +149,15 @@ pub fn Chassis.add(edit self, number: PortNumber, name: BundleName) {
     fail Refusal.speed_mismatch(speed, bundle_speed)
   }
 
+  spec before = @ports.values()
   @ports[number] = Port { speed, bundle: name }
+
+  // Only this bundle has grown. Saying so spares the prover a long search.
+  prove every other: BundleName? {
+    other is none
+      or @ports.values().count(port => port.bundle == other)
+        == before.count(port => port.bundle == other) + if other == name { 1 } else { 0 }
+  }
 }
 
 // The caller names the bundle too, so that a request that's out of date can't take the port out of
