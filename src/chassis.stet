@@ -37,6 +37,11 @@ pub type Refusal =
   | speed_mismatch(port_speed: Speed, bundle_speed: Speed)
 
 pub fn Chassis.new(last: PortNumber) -> Chassis {
+  claim every number: PortNumber {
+    result.ports.get(number)
+      == if number <= last { Port { speed: :gbit_1, bundle: none } } else { none }
+  }
+
   var chassis = Chassis { ports: Map() }
   chassis.grow_to(last)
   chassis
@@ -189,6 +194,15 @@ pub fn Chassis.set_bundle_speed(edit self, name: BundleName, speed: Speed) {
 
 // Adds the ports up to `last` that the chassis doesn't have yet.
 pub fn Chassis.grow_to(edit self, last: PortNumber) {
+  // **Growth loses nothing.** Every port that was there is as it was, bundled or not.
+  claim every number, was in old @ports { @ports.get(number) == was }
+  claim every number: PortNumber {
+    if not (old @ports).has(number) {
+      @ports.get(number)
+        == if number <= last { Port { speed: :gbit_1, bundle: none } } else { none }
+    }
+  }
+
   for number in 1..=last {
     if not @ports.has(number) { @ports[number] = Port {} }
   }

@@ -2,7 +2,7 @@
 import concurrency_check { Call, Timing }
 import tasks
 import server/scenarios {
-  checkpoint, close, power_loss, run_command, send_sigterm, set_disk_fault, start, wait,
+  checkpoint, close, kill, power_loss, run_command, send_sigterm, set_disk_fault, start, wait,
   write_bytes,
 }
 import ./model { Model, Step }
@@ -21,6 +21,16 @@ fn with_server(ports: Int, scene: fn()) {
 // line ending, or an empty text if there wasn't one.
 fn send(connection: Str, request: Str) -> Text {
   write_bytes(connection, "{request}\n", 10s).bytes().utf8_lossy().trim_suffix("\n")
+}
+
+type Stop = sigterm | kill | power_loss
+
+fn stop(how: Stop) {
+  match how {
+    :sigterm => send_sigterm()
+    :kill => kill()
+    :power_loss => power_loss()
+  }
 }
 
 test "one client sees the speed that another has set" {
@@ -56,6 +66,20 @@ test "a restart can add ports, but can't drop any" {
 
     start(arguments(ports: 3))
     expect send("after", "BUNDLES\nFREE") == "OK 1\nbundle uplink 1G 1 3\nOK 1\nport 2 1G -"
+  })
+}
+
+test "a restart with more ports keeps every port's speed and bundle" {
+  with_server(ports: 3, () => {
+    _ = send("before", "SPEED 1 10G\nSPEED 2 25G\nADD 2 uplink\nSPEED 3 100M")
+    for ports in [4, 5] {
+      // The first start finds the changes in the log or a snapshot. The second finds a growth too.
+      stop(each(Stop.all))
+      start(arguments(ports))
+    }
+
+    expect send("after", "BUNDLES") == "OK 1\nbundle uplink 25G 2"
+    expect send("after", "FREE") == "OK 4\nport 1 10G -\nport 3 100M -\nport 4 1G -\nport 5 1G -"
   })
 }
 
@@ -187,12 +211,33 @@ test "a shutdown doesn't wait for an idle client" {
 
 // ## Against the model
 
-test "the server gives the model's replies" (filled: model.Number, steps: List<Step>) {
-  script = model.filling_steps(filled) + steps + [Step.bundles, Step.free]
-  var plain = Model {}
+// Sends the steps together, and then lists the whole chassis.
+fn expect_model_replies(connection: Str, edit plain: Model, steps: List<Step>) {
+  script = steps + [Step.bundles, Step.free]
   expected = script.map(step => plain.reply_to(step))
+  expect send(connection, script.map(step => step.line()).join("\n")) == expected.join("\n")
+}
+
+test "the server gives the model's replies" (filled: model.Number, steps: List<Step>) {
+  var plain = Model {}
   with_server(model.port_count, () => {
-    expect send("ann", script.map(step => step.line()).join("\n")) == expected.join("\n")
+    expect_model_replies("ann", edit plain, model.filling_steps(filled) + steps)
+  })
+}
+
+test "the server gives the model's replies across a restart" (
+  before: List<Step>,
+  how: Stop,
+  grows: Bool,
+  after: List<Step>,
+) {
+  var plain = Model {}
+  with_server(model.port_count, () => {
+    expect_model_replies("before", edit plain, model.filling_steps(4) + before)
+    stop(how)
+    if grows { plain.add_last_port() }
+    start(arguments(plain.last_port))
+    expect_model_replies("after", edit plain, after)
   })
 }
 
@@ -314,5 +359,18 @@ test "whatever fails, a change is made whole or not at all, and a confirmed one 
     start([])
     histories.push(run_client("operator", [Step.bundles, Step.free]))
     expect first_unexplained(first, histories) is none
+  })
+}
+
+test "whatever fails as a restart adds ports, the old ones are kept and the new ones come" {
+  with_server(ports: 2, () => {
+    _ = send("before", "SPEED 1 10G\nSPEED 2 25G\nADD 2 uplink")
+    simulate(() => start(arguments(ports: 4)))
+
+    expect send("grown", "SPEED 4 5G") == "OK 1\nport 4 5G -"
+    power_loss()
+    start([])
+    expect send("after", "BUNDLES") == "OK 1\nbundle uplink 25G 2"
+    expect send("after", "FREE") == "OK 3\nport 1 10G -\nport 3 1G -\nport 4 5G -"
   })
 }

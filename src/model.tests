@@ -2,7 +2,7 @@
 // code, and keeps its data the other way round: each bundle has a speed and a list of members.
 import sim
 
-// There are few values, so that requests often meet. The chassis lacks the last port.
+// There are few values, so that requests often meet. The chassis lacks the last port at first.
 pub const port_count = 10
 
 pub type Number = Int where 1 <= it <= port_count + 1
@@ -58,11 +58,18 @@ data Group { rate: Rate, members: List<Number> }
 pub data Model {
   free: Map<Number, Rate> = Map.of_pairs(List.filled_by(port_count, at => (at + 1, Rate.slow))),
   groups: Map<Name, Group> = Map(),
+  last_port: Number = port_count,
+}
+
+// Does what a restart with one more port should.
+pub fn Model.add_last_port(edit self) {
+  @last_port = port_count + 1
+  @free[@last_port] = :slow
 }
 
 // Takes a step, and returns the reply that the server should give.
 pub fn Model.reply_to(edit self, step: Step) -> Text {
-  if step is :speed(number, _) | :add(number, _) | :remove(number, _) and number > port_count {
+  if step is :speed(number, _) | :add(number, _) | :remove(number, _) and number > @last_port {
     return "ERR no_such_port the chassis has no port {number}"
   }
 
