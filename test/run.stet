@@ -1,48 +1,15 @@
 // Runs the built server on real sockets, with the largest chassis and many clients at once. Tests
 // of behavior, races and failures go in src/main.tests.
-//
-// It starts in an empty folder, with the program's path in PROGRAM and a free port in PORT.
 import exec
 import net
 import settings
 import tasks
 import unix
-import server/listener
+import ./server { ask }
 
 const port_count = 4_096
 const client_count = 64
 const ports_per_client = port_count / client_count
-
-fn start_server(address: net.Port) -> exec.Child {
-  program = Env.get("PROGRAM") else panic("PROGRAM isn't set")
-  command = exec.any_program(program, [
-    "--listen",
-    "127.0.0.1:{address}",
-    "--data",
-    "data",
-    "--ports",
-    "{port_count}",
-  ])
-  :started(server) = exec.start(command, exec.Start { output: :pipe, error: :inherit })
-    else panic("the server didn't start")
-  if Exec.stream(server, :output)?.next() is none { panic("the server didn't start") }
-  server
-}
-
-// Sends the requests on a new connection, and returns the lines of the last reply after its "OK n".
-fn ask(address: net.Port, requests: [Text]) -> List<Text> {
-  socket = net.connect("127.0.0.1", address)
-  var connection = listener.wrap_outgoing(socket.id(), 60s), lines = List<Text>()
-  for request in requests {
-    connection.send("{request}\n")
-    head = connection.read_line(200).utf8_lossy()
-    count = head.strip_prefix("OK ")?.to_int() else panic("{request} got {head}")
-    lines.clear()
-    for _ in 0..count { lines.push(connection.read_line(200).utf8_lossy()) }
-  }
-
-  lines
-}
 
 // The names are as long as they can be, and sort in the order of their numbers.
 fn name(number: Int) -> Text { "b{number.zero_pad(31)}" }
@@ -60,7 +27,7 @@ fn for_every_port(address: net.Port, requests_for: fn(Int) -> List<Text>) {
 
 fn main() {
   address = settings.port("PORT") else panic("PORT isn't set")
-  first = start_server(address)
+  first = server.start(address, port_count)
   if ask(address, ["FREE"]) != List.filled_by(port_count, at => "port {at + 1} 1G -") {
     panic("a new chassis has the wrong ports")
   }
@@ -79,7 +46,7 @@ fn main() {
   for_every_port(address, number => ["ADD {number} {name((number - 1) / 8)}"])
   _ = exec.stop(first, :kill, 10s)
 
-  second = start_server(address)
+  second = server.start(address, port_count)
   full = List.filled_by(port_count / 8, at => {
     members = List.filled_by(8, place => "{at * 8 + place + 1}").join(" ")
     "bundle {name(at)} 400G {members}"
