@@ -90,7 +90,7 @@ fn Chassis.free_port(self, number: PortNumber) -> Port {
 
 // ## Terms for claims
 
-spec fn is_free(chassis: Chassis, number: PortNumber) -> Bool {
+pub spec fn is_free(chassis: Chassis, number: PortNumber) -> Bool {
   chassis.ports.get(number) is some(port) and port.bundle is none
 }
 
@@ -98,11 +98,11 @@ pub spec fn is_member(chassis: Chassis, number: PortNumber, name: BundleName) ->
   chassis.ports.get(number) is some(port) and port.bundle == name
 }
 
-spec fn has_room(chassis: Chassis, name: BundleName) -> Bool {
+pub spec fn has_room(chassis: Chassis, name: BundleName) -> Bool {
   chassis.ports.values().count(port => port.bundle == name) < 8
 }
 
-spec fn all_members_run_at(chassis: Chassis, name: BundleName, speed: Speed) -> Bool {
+pub spec fn all_members_run_at(chassis: Chassis, name: BundleName, speed: Speed) -> Bool {
   every _, port in chassis.ports {
     if port.bundle == name { port.speed == speed }
   }

@@ -3,7 +3,7 @@
 must not panic
 
 import bytes { Bytes }
-import ./chassis { Bundle, Chassis, Port }
+import ./chassis { Bundle, Chassis, Port, Refusal }
 import ./terms { BundleName, PortNumber, Speed }
 
 pub type Command =
@@ -20,8 +20,18 @@ pub data Report { ports: Map<PortNumber, Port> = Map(), bundles: List<Bundle> = 
 
 // The report is made in the same step as the change, so it can't show another client's later one.
 pub fn apply(edit state: Chassis, command: Command) -> Report {
-  // **Refusals.** A refused command changes nothing.
+  // **Valid commands.** A command is accepted exactly when it's valid. It then does what it names,
+  // and nothing else.
+  claim succeeds == is_valid(command, old state)
+  claim if succeeds {
+    every number: PortNumber {
+      state.ports.get(number) == port_after(command, number, (old state).ports.get(number))
+    }
+  }
+
+  // **Refusals.** A refused command changes nothing, and is given the first reason that's true.
   claim if fails { identical(state, old state) }
+  claim if fails refusal { is_reason(refusal, command, old state) }
 
   // **No flaps.** A port stays in its bundle until it's removed from that bundle, and until then
   // only a change to the whole bundle alters its speed.
@@ -77,4 +87,61 @@ pub fn apply(edit state: Chassis, command: Command) -> Report {
 
 fn only_port(state: Chassis, number: PortNumber) -> Map<PortNumber, Port> {
   state.ports.filter((each, _) => each == number)
+}
+
+// ## Terms for claims
+
+spec fn is_valid(command: Command, state: Chassis) -> Bool {
+  match command {
+    :set_speed(number, _) => chassis.is_free(state, number)
+    :add(number, name) => chassis.is_free(state, number)
+      and chassis.has_room(state, name)
+      and chassis.all_members_run_at(state, name, state.ports[number].speed)
+    :remove(number, name) => chassis.is_member(state, number, name)
+    :set_bundle_speed(name, _) => any _, port in state.ports { port.bundle == name }
+    :grow_to(_) => true
+  }
+}
+
+// What an accepted command makes of the port with this number. A port that doesn't exist is none.
+spec fn port_after(command: Command, number: PortNumber, before: Port?) -> Port? {
+  was = before else {
+    is_new = command is :grow_to(last) and number <= last
+    return if is_new { Port { speed: :gbit_1, bundle: none } } else { none }
+  }
+
+  match command {
+    :set_speed(named, speed) if named == number => Port { ..was, speed }
+    :add(named, name) if named == number => Port { ..was, bundle: name }
+    :remove(named, _) if named == number => Port { ..was, bundle: none }
+    :set_bundle_speed(name, speed) if was.bundle == name => Port { ..was, speed }
+    else => was
+  }
+}
+
+// Says that the refusal is about this command, that it's true, and that no earlier reason is.
+spec fn is_reason(refusal: Refusal, command: Command, state: Chassis) -> Bool {
+  match refusal {
+    :no_such_port(number) => command is :set_speed(named, _) | :add(named, _) | :remove(named, _)
+      and named == number
+      and not state.ports.has(number)
+    :no_such_bundle(name) => command is :set_bundle_speed(named, _)
+      and named == name
+      and every _, port in state.ports { port.bundle != name }
+    :bundled(number, name) => command is :set_speed(named, _) | :add(named, _)
+      and named == number
+      and chassis.is_member(state, number, name)
+    :not_a_member(number, name) => command == :remove(number, name)
+      and state.ports.get(number) is some(port)
+      and port.bundle != name
+    :bundle_full(name) => command is :add(number, named)
+      and named == name
+      and chassis.is_free(state, number)
+      and not chassis.has_room(state, name)
+    :speed_mismatch(port_speed, bundle_speed) => command is :add(number, name)
+      and state.ports.get(number) == Port { speed: port_speed, bundle: none }
+      and chassis.has_room(state, name)
+      and port_speed != bundle_speed
+      and any _, port in state.ports { port.bundle == name and port.speed == bundle_speed }
+  }
 }
