@@ -43,12 +43,13 @@ pub fn apply(edit state: Chassis, command: Command) -> Report {
     }
   }
 
-  // **True reports.** A report shows the port and the bundle that the command named, and shows
-  // everything as the command left it.
-  claim if succeeds and command is :set_speed(number, _) | :add(number, _) | :remove(number, _) {
-    result.ports.has(number)
+  // **True reports.** A report shows just the port and the bundle that the command named, or every
+  // port of a bundle whose speed it set. It shows everything as the command left it.
+  claim if succeeds {
+    every number: PortNumber { result.ports.has(number) == is_shown(number, command, state) }
   }
 
+  claim if succeeds and command is :set_speed(_, _) | :grow_to(_) { result.bundles.size == 0 }
   claim if succeeds and command is :add(_, name) | :remove(_, name) | :set_bundle_speed(name, _) {
     result.bundles.size == 1 and result.bundles[0].name == name
   }
@@ -116,6 +117,14 @@ spec fn port_after(command: Command, number: PortNumber, before: Port?) -> Port?
     :remove(named, _) if named == number => Port { ..was, bundle: none }
     :set_bundle_speed(name, speed) if was.bundle == name => Port { ..was, speed }
     else => was
+  }
+}
+
+spec fn is_shown(number: PortNumber, command: Command, state: Chassis) -> Bool {
+  match command {
+    :set_speed(named, _) | :add(named, _) | :remove(named, _) => named == number
+    :set_bundle_speed(name, _) => chassis.is_member(state, number, name)
+    :grow_to(_) => false
   }
 }
 
