@@ -22,6 +22,9 @@ pub type Chassis { pub readonly ports: Map<PortNumber, Port> }
   claim every _, port in @ports {
     port.bundle is none or @ports.values().count(other => other.bundle == port.bundle) <= 8
   }
+  // **Numbering.** The ports are kept in order from 1, with no gaps. Listings rely on the order,
+  // and a restart takes the number of ports for the last one's number.
+  claim every at, number in @ports.keys() { number == at + 1 }
 
 pub Chassis is Bytes { is_saved = true }
 
@@ -53,6 +56,8 @@ pub fn Chassis.free_ports(self) -> Map<PortNumber, Port> {
   claim every number: PortNumber {
     result.get(number) == if is_free(self, number) { @ports.get(number) } else { none }
   }
+
+  claim is_ascending(result.keys())
 
   @ports.filter((_, port) => port.bundle is none)
 }
@@ -114,12 +119,20 @@ spec fn differs_only_at(before: Chassis, after: Chassis, number: PortNumber) -> 
   }
 }
 
-// Says that `bundle` lists just the ports that are in it, with the speed that they all run at.
+pub spec fn is_ascending(numbers: [PortNumber]) -> Bool {
+  every later in 0..numbers.size {
+    every earlier in 0..later { numbers[earlier] < numbers[later] }
+  }
+}
+
+// Says that `bundle` lists just the ports that are in it, by number, with the speed that they all
+// run at.
 pub spec fn describes(bundle: Bundle, chassis: Chassis) -> Bool {
   (every number in bundle.members { is_member(chassis, number, bundle.name) })
     and (every number, port in chassis.ports {
       if port.bundle == bundle.name { bundle.members.has(number) and bundle.speed == port.speed }
     })
+    and is_ascending(bundle.members)
     and (bundle.speed is none) == (bundle.members.size == 0)
 }
 
@@ -204,6 +217,10 @@ pub fn Chassis.grow_to(edit self, last: PortNumber) {
   }
 
   for number in 1..=last {
+    invariant @ports.size >= number - 1
+    invariant every at, each in @ports.keys() { each == at + 1 }
+
+    prove if number <= @ports.size { @ports.keys()[number - 1] == number }
     if not @ports.has(number) { @ports[number] = Port {} }
   }
 }

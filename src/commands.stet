@@ -49,6 +49,7 @@ pub fn apply(edit state: Chassis, command: Command) -> Report {
     every number: PortNumber { result.ports.has(number) == is_shown(number, command, state) }
   }
 
+  claim if succeeds { chassis.is_ascending(result.ports.keys()) }
   claim if succeeds and command is :set_speed(_, _) | :grow_to(_) { result.bundles.size == 0 }
   claim if succeeds and command is :add(_, name) | :remove(_, name) | :set_bundle_speed(name, _) {
     result.bundles.size == 1 and result.bundles[0].name == name
