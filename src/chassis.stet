@@ -74,15 +74,45 @@ pub fn Chassis.bundle(self, name: BundleName) -> Bundle {
   Bundle { name, speed: members.values().first()?.speed, members: members.keys() }
 }
 
-// Returns every bundle, in order of name.
 pub fn Chassis.bundles(self) -> List<Bundle> {
+  // **Every bundle, once.** Each is listed with just its ports and their speed, in order of name.
+  claim every _, port in @ports {
+    if port.bundle is some(name) {
+      any bundle in result { bundle.name == name }
+    }
+  }
+
+  claim every bundle in result { bundle.members.size > 0 and describes(bundle, self) }
+  claim every later in 0..result.size {
+    every earlier in 0..later { result[earlier].name < result[later].name }
+  }
+
   var found = Map<BundleName, Bundle>()
   for number, port in @ports {
+    // What's been found is true, and comes from the ports so far.
+    invariant every key, bundle in found {
+      bundle.name == key
+        and bundle.speed is not none
+        and bundle.members.size > 0
+        and is_ascending(bundle.members)
+        and every member in bundle.members {
+          is_member(self, member, key) and member <= @ports.size - _rest.size()
+        }
+    }
+
+    // None of the ports so far has been left out.
+    invariant every seen, each in @ports {
+      if not _rest.has(seen) and each.bundle is some(key) {
+        found.get(key) is some(bundle) and bundle.members.has(seen) and bundle.speed == each.speed
+      }
+    }
+
     name = port.bundle else continue
     edit bundle = found.get_or_insert(name, Bundle { name, speed: port.speed, members: [] })
     bundle.members.push(number)
   }
 
+  prove every bundle in found.values() { bundle.members.size > 0 and describes(bundle, self) }
   found.values().sorted_by(bundle => bundle.name[..])
 }
 
