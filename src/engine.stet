@@ -30,6 +30,16 @@ pub fn run(folder: Path, last_port: PortNumber, serve: concurrent fn() fails err
 
 // A saved chassis can gain ports. It can't lose any, since their settings would go with them.
 fn match_port_count(wanted: PortNumber) {
+  claim before execute(command) {
+    command == :grow_to(wanted)
+      and last current_chassis returned saved
+      and saved.ports.size < wanted
+  }
+
+  claim if succeeds {
+    last current_chassis returned found and (found.ports.size == wanted or execute returned _)
+  }
+
   saved = current_chassis().ports.size
   if wanted < saved {
     fail config.exit_error(2, "--ports is {wanted}, but the saved chassis has {saved} ports")

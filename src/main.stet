@@ -8,6 +8,8 @@ import system
 import tasks
 import server/listener
 import server/state_machine
+import ./chassis
+import ./commands
 import ./engine { Engine }
 import ./talk
 import ./terms { PortNumber }
@@ -17,6 +19,13 @@ data Options is cli.Cli {
   data: cli.File,       // the folder that holds the saved state
   ports: PortNumber,    // how many ports the chassis has
 }
+
+// The claims on `commands.apply` cover every change, since nothing else makes one.
+claim never uses chassis.Chassis.set_speed except [commands.apply]
+claim never uses chassis.Chassis.add except [commands.apply]
+claim never uses chassis.Chassis.remove except [commands.apply]
+claim never uses chassis.Chassis.set_bundle_speed except [commands.apply]
+claim never uses chassis.Chassis.grow_to except [commands.apply, chassis.Chassis.new]
 
 fn main() {
   system.private_file_modes()  // so that this machine's other users can't read what it saves

@@ -11,6 +11,9 @@ pub type BadRequest = unknown_command | usage(Text) | bad_port | bad_speed | bad
 
 // Upper and lower case are the same in every word.
 pub fn parse(line: [u8]) -> Request {
+  // No client can add ports to the chassis, which could never be undone.
+  claim if succeeds { result is not :change(:grow_to(_)) }
+
   text = line.utf8_lossy().lower_ascii()
   match text.words().list() {
     ["speed", port, speed] => :change(:set_speed(parse_port(port), parse_speed(speed)))

@@ -17,6 +17,19 @@ pub const options: listener.Options = listener.Options {
 }
 
 pub fn handle_connection(edit connection: listener.Connection) {
+  // **Only what was asked.** A request comes from the whole line that was just read, and the report
+  // that's written is that request's.
+  claim before carry_out(request) { last protocol.parse returned parsed and parsed == request }
+  claim before protocol.parse(text) {
+    last listener.Connection.read_line returned line and line == text
+  }
+
+  claim before protocol.report_reply(report) {
+    last carry_out returned made and identical(made, report)
+  }
+
+  claim never uses engine.execute except [carry_out]
+
   loop {
     connection.mark_idle()  // A shutdown doesn't wait for a connection that is between requests.
     line = connection.read_line(max_line_size)
@@ -46,6 +59,26 @@ pub fn handle_connection(edit connection: listener.Connection) {
 }
 
 fn carry_out(request: Request) -> Report {
+  // A change goes to the engine once, and its report is the engine's. A listing changes nothing.
+  claim before engine.execute(command) { request == :change(command) and not engine.execute called }
+  claim if succeeds and request is :change(_) {
+    last engine.execute returned report and identical(result, report)
+  }
+
+  // A listing comes whole from one look at the chassis.
+  claim engine.current_chassis.calls.size <= 1
+  claim if succeeds and request is :list_bundles {
+    last engine.current_chassis returned seen
+      and result.bundles == seen.bundles()
+      and result.ports.size == 0
+  }
+
+  claim if succeeds and request is :list_free_ports {
+    last engine.current_chassis returned seen
+      and identical(result.ports, seen.free_ports())
+      and result.bundles.size == 0
+  }
+
   match request {
     :change(command) => engine.execute(command)
     :list_bundles => Report { bundles: engine.current_chassis().bundles() }
