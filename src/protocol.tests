@@ -32,3 +32,49 @@ test "a command with too few or too many words is told its form" {
   expect parse("{form.cut(' ').0}{each("", " 1", " 1 2 3")}") fails BadRequest(:usage(told))
     and told == form
 }
+
+fn is_accepted(line: [u8]) -> Bool {
+  _ = parse(line) catch _ { return false }
+  true
+}
+
+test "a name can have just letters, digits, dots, underscores and hyphens" {
+  letters = "abcdefghijklmnopqrstuvwxyzABCDEFGHIJKLMNOPQRSTUVWXYZ"
+  allowed = letters + "0123456789._-"
+  for value in 0..=255 {
+    byte = u8(value)
+    expect is_accepted(concat(["ADD 1 ", [byte], "-"])) == letters.bytes.has(byte)
+    expect is_accepted(concat(["ADD 1 a", [byte], "a"])) == allowed.bytes.has(byte)
+  }
+}
+
+// The model has only eleven ports and two speeds.
+test "every command names the port and the speed that were sent" (
+  number: PortNumber,
+  speed: Speed,
+) {
+  expect parse("SPEED {number} {speed.label}") == :change(:set_speed(number, speed))
+  expect parse("ADD {number} a") == :change(:add(number, "a"))
+  expect parse("REMOVE {number} a") == :change(:remove(number, "a"))
+  expect parse("BUNDLE-SPEED a {speed.label}") == :change(:set_bundle_speed("a", speed))
+}
+
+test "a client can read back everything in a report" (report: Report) {
+  lines = report_reply(report).lines()
+  expect lines[0] == "OK {lines.size - 1}"
+
+  var read_back = Report {}
+  for line in lines[1..] {
+    words = line.words().list()
+    speed = if words[2] == "-" { none } else { parse_speed(words[2]) }
+    if words[0] == "port" {
+      bundle = if words[3] == "-" { none } else { parse_name(words[3]) }
+      read_back.ports[parse_port(words[1])] = Port { speed: speed else panic("no speed"), bundle }
+    } else {
+      members = words[3..].map(word => parse_port(word))
+      read_back.bundles.push(Bundle { name: parse_name(words[1]), speed, members })
+    }
+  }
+
+  expect read_back == report and read_back.ports.keys() == report.ports.keys()
+}
