@@ -2,8 +2,8 @@
 import concurrency_check { Call, Timing }
 import tasks
 import server/scenarios {
-  checkpoint, close, kill, power_loss, run_command, send_sigterm, set_disk_fault, start, wait,
-  write_bytes,
+  checkpoint, close, kill, power_loss, run_command, send_sigterm, set_disk_fault, start,
+  start_build, wait, write_bytes,
 }
 import ./model { Model, Step }
 
@@ -80,6 +80,31 @@ test "a restart with more ports keeps every port's speed and bundle" {
 
     expect send("after", "BUNDLES") == "OK 1\nbundle uplink 25G 2"
     expect send("after", "FREE") == "OK 4\nport 1 10G -\nport 3 100M -\nport 4 1G -\nport 5 1G -"
+  })
+}
+
+test "a new release takes over after a clean stop, but won't run commands left by a crash" {
+  with_server(ports: 1, () => {
+    _ = send("before", "SPEED 1 10G")
+    kill()
+    since = checkpoint()
+    start_build(1, [])
+    expect since.exit_codes() == [2]
+
+    start_build(0, [])
+    send_sigterm()
+    start_build(1, [])
+    expect send("after", "FREE") == "OK 1\nport 1 10G -"
+  })
+}
+
+test "a second server can't share the first one's data or address" {
+  (flags, code) = each(("127.0.0.1:8091 --data data", 3), ("127.0.0.1:8090 --data other", 1))
+  with_server(ports: 1, () => {
+    _ = send("ann", "SPEED 1 10G")
+    expect run_command("--listen {flags} --ports 2").exit_code == code
+    start([])
+    expect send("bo", "FREE") == "OK 1\nport 1 10G -"
   })
 }
 
@@ -375,6 +400,19 @@ test "a shutdown waits for a change that has begun" {
       },
     )
     expect reply == "OK 1\nport 1 10G -"
+  })
+}
+
+test "a listing shows no change that a power failure then undoes" {
+  with_server(ports: 1, () => {
+    set_disk_fault(:slow(5s))
+    expect write_bytes("ann", "SPEED 1 10G\n", 100ms).bytes().is_empty()
+    expect send("bo", "FREE") == "OK 1\nport 1 10G -"
+
+    power_loss()
+    set_disk_fault(:ok)
+    start([])
+    expect send("cy", "FREE") == "OK 1\nport 1 10G -"
   })
 }
 

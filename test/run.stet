@@ -58,4 +58,11 @@ fn main() {
   if exec.stop(second, :term, 30s) is not :exited(0) and Process.system() is not :windows {
     panic("the server didn't stop cleanly")
   }
+
+  // That stop left a snapshot, and a start has to check all of it against the chassis's claims.
+  third = server.start(address, port_count)
+  if ask(address, ["BUNDLES"]) != full { panic("the bundles are wrong after a clean stop") }
+  if exec.stop(third, :int, 30s) is not :exited(0) and Process.system() is not :windows {
+    panic("Ctrl-C didn't stop the server cleanly")
+  }
 }
