@@ -31,6 +31,7 @@
 - A client may send several requests without waiting. They're answered in order, a refusal doesn't
   stop the later ones, and other clients' requests may run between them.
 - A blank line gets no reply. A last line with no line ending isn't run, since it may be cut short.
-- A connection is closed after ten minutes of silence.
+- A connection is closed after ten minutes of silence, or at once if it begins as HTTP does. Neither
+  gets a reply.
 - A restart with a larger `--ports` adds free ports at 1G. With a smaller one, the server exits with
   2 and changes nothing.

@@ -62,23 +62,47 @@ Stop the server with SIGTERM or Ctrl-C before you upgrade it. After a crash, a n
 the commands that the old one logged, so start and stop the old one first.
 
 ## What's proved
+These hold for every chassis and every command.
+
 - A bundle's ports always share one speed, and there are never more than eight. A port can't be in
-  two bundles, since it holds only one bundle's name.
+  two bundles, since it holds only one bundle's name. The ports are numbered from 1, with no gaps.
 - A port's speed can be set exactly when the port is free. It can be added exactly when it's free and
-  the bundle has room and no other speed, and removed exactly when it's in that bundle. None of these
-  changes another port.
+  the bundle has room and no other speed, and removed exactly when it's in that bundle. Each does
+  just that, and changes no other port.
 - An existing bundle's speed can always be set, and that changes all of its ports and no others.
 - A port stays in its bundle until it's removed from that bundle, and until then only a change to the
   whole bundle alters its speed.
-- A refused change leaves the chassis as it was. An accepted one reports the port and the bundle that
-  it named, as it left them.
-- The free ports that are found for `FREE` are exactly those in no bundle.
+- Adding ports to the chassis leaves every old port as it was, and the new ones are free, at 1G. No
+  client can ask for it.
+- A refused change leaves the chassis as it was, and its reason is the first one that's true.
+- An accepted change reports the port and the bundle that it named, as it left them, and nothing
+  else. For `BUNDLE-SPEED`, it reports every port of the bundle.
+- `BUNDLES` finds every bundle once, in order of name, with just its ports and their speed. `FREE`
+  finds exactly the ports that are in no bundle. Each takes one look at the chassis and changes
+  nothing. Ports always come in order of number.
+- Only a whole line is taken as a request. The change that it's read as goes to the engine unaltered,
+  and the report that's turned into text is the one that came back.
+
+The proofs don't say which request a line's words stand for, or what text is sent back. They also
+leave out the engine, which is Stet's `server/state_machine` as src/engine.stet sets it up. It runs
+the commands one at a time and saves them. So a change that the rules accept can still get
+`unavailable` or `unconfirmed`.
+
+## What's checked as it runs
+- A saved chassis is checked as it's loaded, for one speed and at most eight ports in each bundle,
+  and for its numbering.
 
 ## What's only tested
-- Reading requests, passing each to the right rule, choosing a refusal's reason, writing replies, and
-  the list for `BUNDLES`. These are compared with a plain model on generated requests.
+- Reading a request's words, and writing replies and errors. The running server is compared with a
+  plain model on generated requests, with and without a restart.
 - That the replies to concurrent clients fit some serial order. The running server is checked under
   many simulated interleavings.
 - That a change is saved whole or not at all, and a confirmed one is kept, through simulated crashes,
-  power losses and disk faults.
+  power losses and disk faults. That includes a restart that adds ports.
+- That a start is refused with fewer ports, with another server's data or address, or by a new
+  release after a crash.
+- The limits on a connection: 1,024 bytes in a line, ten minutes of silence, and `busy` when the
+  server has run out of file descriptors.
 - That the built server copes with 4,096 ports, 64 clients at once and a kill.
+
+No test runs the built server short of memory, or checks the permissions of the files that it saves.
