@@ -108,6 +108,27 @@ test "a second server can't share the first one's data or address" {
   })
 }
 
+test "a start that can't listen adds no ports to the chassis" {
+  with_server(ports: 2, () => {
+    _ = send("before", "SPEED 1 10G")
+    stop(each(Stop.all))
+    start(["--listen", "127.0.0.1:8090", "--data", "other", "--ports", "1"])
+    expect run_command(arguments(ports: 20).join(" ")).exit_code == 1
+
+    start(arguments(ports: 2))
+    expect send("after", "FREE") == "OK 2\nport 1 10G -\nport 2 1G -"
+  })
+}
+
+test "a first start that can't listen leaves the number of ports open" {
+  with_server(ports: 1, () => {
+    expect run_command("--listen 127.0.0.1:8090 --data new --ports 20").exit_code == 1
+
+    start(["--listen", "127.0.0.1:8090", "--data", "new", "--ports", "2"])
+    expect send("after", "FREE") == "OK 2\nport 1 1G -\nport 2 1G -"
+  })
+}
+
 // ## Bundles
 
 test "bundles are listed by name, and their ports are no longer free" {
