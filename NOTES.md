@@ -35,3 +35,5 @@
   gets a reply.
 - A restart with a larger `--ports` adds free ports at 1G. With a smaller one, the server exits with
   2 and changes nothing.
+- A start that can't listen exits before it opens the data, so it adds no ports. That isn't so with
+  TCP port 0, which can't be reserved ahead. A client that connects while the data loads waits.

@@ -6,6 +6,7 @@ import cli
 import net
 import system
 import tasks
+import server/config
 import server/listener
 import server/state_machine
 import ./chassis
@@ -30,6 +31,9 @@ claim never uses chassis.Chassis.grow_to except [commands.apply, chassis.Chassis
 fn main() {
   system.private_file_modes()  // so that this machine's other users can't read what it saves
   options = cli.read<Options>("bundle-server")
+
+  // A start may add ports for good, so one that can't listen has to end before it opens the data.
+  config.reserve_port(options.listen.host, options.listen.port)
   with Engine = state_machine.new() {
     engine.run(options.data.path(), options.ports, () => serve(options.listen))
   }

@@ -99,7 +99,7 @@ test "a new release takes over after a clean stop, but won't run commands left b
 }
 
 test "a second server can't share the first one's data or address" {
-  (flags, code) = each(("127.0.0.1:8091 --data data", 3), ("127.0.0.1:8090 --data other", 1))
+  (flags, code) = each(("127.0.0.1:9000 --data data", 3), ("127.0.0.1:8090 --data other", 1))
   with_server(ports: 1, () => {
     _ = send("ann", "SPEED 1 10G")
     expect run_command("--listen {flags} --ports 2").exit_code == code
