@@ -100,9 +100,10 @@ the commands one at a time and saves them. So a change that the rules accept can
 - That a change is saved whole or not at all, and a confirmed one is kept, through simulated crashes,
   power losses and disk faults. That includes a restart that adds ports.
 - That a start is refused with fewer ports, with another server's data or address, or by a new
-  release after a crash.
+  release after a crash. A start that can't listen adds no ports.
 - The limits on a connection: 1,024 bytes in a line, ten minutes of silence, and `busy` when the
   server has run out of file descriptors.
-- That the built server copes with 4,096 ports, 64 clients at once and a kill.
+- That the built server copes with 4,096 ports, 64 clients at once and a kill, and that other users
+  can't read what it saves.
 
-No test runs the built server short of memory, or checks the permissions of the files that it saves.
+No test runs the built server short of memory.

@@ -1,6 +1,8 @@
 // Runs the built server on real sockets, with the largest chassis and many clients at once. Tests
 // of behavior, races and failures go in src/main.tests.
 import exec
+import file_details
+import io
 import net
 import settings
 import tasks
@@ -23,6 +25,11 @@ fn for_every_port(address: net.Port, requests_for: fn(Int) -> List<Text>) {
   })
 
   _ = tasks.map(scripts, script => ask(address, script))
+}
+
+fn is_private(path: Path) -> Bool {
+  details = file_details.metadata(path, follow: false) else panic("a saved file is missing")
+  details.mode & 0o077 == 0
 }
 
 fn main() {
@@ -64,5 +71,11 @@ fn main() {
   if ask(address, ["BUNDLES"]) != full { panic("the bundles are wrong after a clean stop") }
   if exec.stop(third, :int, 30s) is not :exited(0) and Process.system() is not :windows {
     panic("Ctrl-C didn't stop the server cleanly")
+  }
+
+  is_all_private =
+    is_private("data") and io.list_names("data").all(file => is_private("data/{file}"))
+  if not is_all_private and Process.system() is not :windows {
+    panic("other users can get at the saved data")
   }
 }
