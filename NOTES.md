@@ -9,6 +9,11 @@
   Anyone who can connect may send any request.
 - **Does the server drive real hardware?** The spec names no interface to it. The server only keeps
   the configuration.
+- **Should there be a way to take ports away?** A start that succeeds with too large a `--ports`
+  can't be undone. Fewer ports could be allowed where the ones to be dropped are free and at 1G.
+- **Should a script's requests all run if it hangs up without reading the replies?** They stop once
+  a reply can't be sent, so a batch may be half done. Running the rest would make changes that
+  nobody hears about.
 
 ## Rules that must always hold
 1. All the ports in a bundle run at the same speed.
@@ -33,7 +38,12 @@
 - A blank line gets no reply. A last line with no line ending isn't run, since it may be cut short.
 - A connection is closed after ten minutes of silence, or at once if it begins as HTTP does. Neither
   gets a reply.
+- When the server is full, a client that hasn't sent anything yet may get `busy`, and lose its place
+  to a new one.
 - A restart with a larger `--ports` adds free ports at 1G. With a smaller one, the server exits with
   2 and changes nothing.
 - A start that can't listen exits before it opens the data, so it adds no ports. That isn't so with
   TCP port 0, which can't be reserved ahead. A client that connects while the data loads waits.
+- Damaged data stops a start, with exit code 4. But if the log that a crash left is later cut short,
+  as by a bad copy, that looks like the crash's own work, and the changes that were cut off are lost
+  without warning. So copy the data only after a clean stop.

@@ -58,8 +58,12 @@ reply is one line, with `ERR`, a code for scripts and an explanation for people:
 No other error changes anything. After `unconfirmed`, or if no reply comes, check with `BUNDLES` and
 `FREE`.
 
-Stop the server with SIGTERM or Ctrl-C before you upgrade it. After a crash, a new release won't run
-the commands that the old one logged, so start and stop the old one first.
+A script has to read its replies. If it hangs up first, its later requests may not be run. If it
+sends megabytes before it reads, it stalls, and is disconnected after a minute.
+
+Stop the server with SIGTERM or Ctrl-C before you upgrade it. After a crash, or a stop on a full
+disk, a new release won't run the commands that the old one logged, so start and stop the old one
+first.
 
 ## What's proved
 These hold for every chassis and every command.
@@ -83,10 +87,10 @@ These hold for every chassis and every command.
 - Only a whole line is taken as a request. The change that it's read as goes to the engine unaltered,
   and the report that's turned into text is the one that came back.
 
-The proofs don't say which request a line's words stand for, or what text is sent back. They also
-leave out the engine, which is Stet's `server/state_machine` as src/engine.stet sets it up. It runs
-the commands one at a time and saves them. So a change that the rules accept can still get
-`unavailable` or `unconfirmed`.
+The proofs don't say which request a line's words stand for, that it's run just once, or what text
+is sent back. They also leave out the engine, which is Stet's `server/state_machine` as
+src/engine.stet sets it up. It runs the commands one at a time and saves them. So a change that the
+rules accept can still get `unavailable` or `unconfirmed`.
 
 ## What's checked as it runs
 - A saved chassis is checked as it's loaded, for one speed and at most eight ports in each bundle,
