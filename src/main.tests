@@ -129,6 +129,21 @@ test "a first start that can't listen leaves the number of ports open" {
   })
 }
 
+// ## Changing the number of ports
+
+test "a mistaken --ports can be put right" {
+  with_server(ports: 48, () => {
+    _ = send("before", "ADD 1 uplink\nSPEED 48 10G")
+    start(arguments(ports: 480))
+    start(arguments(ports: 48))
+
+    expect send("after", "BUNDLES") == "OK 1\nbundle uplink 1G 1"
+    free = send("after", "FREE")
+    expect free.starts_with("OK 47\n") and free.ends_with("\nport 48 10G -")
+    expect send("after", "SPEED 49 10G") == "ERR no_such_port the chassis has no port 49"
+  })
+}
+
 // ## Bundles
 
 test "bundles are listed by name, and their ports are no longer free" {

@@ -5,21 +5,18 @@ import exec
 import net
 import server/listener
 
+pub fn command(listen: Str, port_count: Int) -> exec.Command {
+  program = Env.get("PROGRAM") else panic("PROGRAM isn't set")
+  exec.any_program(program, ["--listen", listen, "--data", "data", "--ports", "{port_count}"])
+}
+
 pub fn start(
   address: net.Port,
   port_count: Int,
   limits: List<exec.ResourceLimit> = [],
 ) -> exec.Child {
-  program = Env.get("PROGRAM") else panic("PROGRAM isn't set")
-  command = exec.any_program(program, [
-    "--listen",
-    "127.0.0.1:{address}",
-    "--data",
-    "data",
-    "--ports",
-    "{port_count}",
-  ])
-  :started(server) = exec.start(command, exec.Start { output: :pipe, error: :inherit, limits })
+  options = exec.Start { output: :pipe, error: :inherit, limits }
+  :started(server) = exec.start(command("127.0.0.1:{address}", port_count), options)
     else panic("the server didn't start")
   if Exec.stream(server, :output)?.next() is none { panic("the server didn't start") }
   server
