@@ -350,9 +350,36 @@ test "the server gives the model's replies across a restart" (
   with_server(model.port_count, () => {
     expect_model_replies("before", edit plain, model.filling_steps(4) + before)
     stop(how)
-    if grows { plain.add_last_port() }
+    if grows { _ = plain.start_with(model.port_count + 1) }
     start(arguments(plain.last_port))
     expect_model_replies("after", edit plain, after)
+  })
+}
+
+// Some requests, and then a restart.
+data Round { steps: List<Step>, how: Stop, ports: model.Number }
+
+test "each start gets the ports that it asks for, unless one in use would be dropped" (
+  rounds: [Round; 3],
+) {
+  var plain = Model {}
+  with_server(model.port_count, () => {
+    for at, round in rounds {
+      expect_model_replies("round-{at}", edit plain, round.steps)
+      stop(round.how)
+
+      since = checkpoint()
+      start(arguments(round.ports))
+      if plain.start_with(round.ports) is some(obstacle) {
+        expect since.exit_codes() == [2]
+        expect since.was_logged("--ports is {round.ports}, but {obstacle}.")
+        start(arguments(plain.last_port))
+      } else {
+        expect since.exit_codes() == []
+      }
+    }
+
+    expect_model_replies("after", edit plain, [])
   })
 }
 

@@ -61,10 +61,21 @@ pub data Model {
   last_port: Number = port_count,
 }
 
-// Does what a restart with one more port should.
-pub fn Model.add_last_port(edit self) {
-  @last_port = port_count + 1
-  @free[@last_port] = :slow
+// Does what a start with this --ports should. If it should be refused, returns what its message
+// should say is in the way.
+pub fn Model.start_with(edit self, ports: Number) -> Text? {
+  for number in ports + 1..=@last_port {
+    if @owner(number) is some(name) {
+      return "port {number} is at {@groups[name].rate.label} in {name.name}"
+    }
+
+    if @free[number] != :slow { return "port {number} is at {@free[number].label}" }
+  }
+
+  for number in ports + 1..=@last_port { @free.swap_remove(number) }
+  for number in @last_port + 1..=ports { @free[number] = :slow }
+  @last_port = ports
+  none
 }
 
 // Takes a step, and returns the reply that the server should give.
