@@ -9,8 +9,6 @@
   Anyone who can connect may send any request.
 - **Does the server drive real hardware?** The spec names no interface to it. The server only keeps
   the configuration.
-- **Should there be a way to take ports away?** A start that succeeds with too large a `--ports`
-  can't be undone. Fewer ports could be allowed where the ones to be dropped are free and at 1G.
 - **Should a script's requests all run if it hangs up without reading the replies?** They stop once
   a reply can't be sent, so a batch may be half done. Running the rest would make changes that
   nobody hears about.
@@ -24,6 +22,8 @@
 5. A reply shows the port and its bundle as my request left them, and a refusal changes nothing.
 6. However many of us send requests at once, the replies are those of some one-at-a-time order.
 7. A change that was confirmed is still there after a crash or a restart.
+8. No start, whatever its `--ports`, loses a bundle's member or a speed that someone set.
+9. A crash during a start leaves the old number of ports or the new one, and nothing in between.
 
 ## Other rules
 - Upper and lower case are the same in every word, and a bundle's name is shown in lower case.
@@ -40,10 +40,11 @@
   gets a reply.
 - When the server is full, a client that hasn't sent anything yet may get `busy`, and lose its place
   to a new one.
-- A restart with a larger `--ports` adds free ports at 1G. With a smaller one, the server exits with
-  2 and changes nothing.
-- A start that can't listen exits before it opens the data, so it adds no ports. That isn't so with
-  TCP port 0, which can't be reserved ahead. A client that connects while the data loads waits.
+- A port that was used earlier, or was set to 1G, can be dropped like any other that's free and at
+  1G. If a later start adds it again, it's free, at 1G.
+- A start that can't listen exits before it opens the data, so the number of ports stays as it was.
+  That isn't so with TCP port 0, which can't be reserved ahead. A client that connects while the data
+  loads waits.
 - Damaged data stops a start, with exit code 4. But if the log that a crash left is later cut short,
   as by a bad copy, that looks like the crash's own work, and the changes that were cut off are lost
   without warning. So copy the data only after a clean stop.

@@ -10,6 +10,11 @@ on disk before it's confirmed.
 The ports are numbered from 1, and there can be up to 4,096. Each starts out free, at 1G. There's no
 sign-in, so listen only where everyone may make changes.
 
+A restart with a larger `--ports` adds ports. One with a smaller number drops the ports above it, if
+they're all free and at 1G. Otherwise the server drops none and exits with 2, naming the lowest port
+that's in the way, with its speed and any bundle. Start with the old number to clear that port. No
+client can add or drop ports.
+
 ## The protocol
 A request is one line. Type it into any TCP client, or from bash:
 
@@ -76,8 +81,10 @@ These hold for every chassis and every command.
 - An existing bundle's speed can always be set, and that changes all of its ports and no others.
 - A port stays in its bundle until it's removed from that bundle, and until then only a change to the
   whole bundle alters its speed.
-- Adding ports to the chassis leaves every old port as it was, and the new ones are free, at 1G. No
-  client can ask for it.
+- Adding ports to the chassis leaves every old port as it was, and the new ones are free, at 1G.
+- Ports can be dropped exactly when all of them are free and at 1G, and the rest stay as they were.
+  So neither adding nor dropping ports loses a bundle's member or a speed, and no client can ask for
+  either. The port that a refused start picks to name is the lowest that's in the way.
 - A refused change leaves the chassis as it was, and its reason is the first one that's true.
 - An accepted change reports the port and the bundle that it named, as it left them, and nothing
   else. For `BUNDLE-SPEED`, it reports every port of the bundle.
@@ -103,8 +110,10 @@ rules accept can still get `unavailable` or `unconfirmed`.
   many simulated interleavings.
 - That a change is saved whole or not at all, and a confirmed one is kept, through simulated crashes,
   power losses and disk faults. That includes a restart that adds ports.
-- That a start is refused with fewer ports, with another server's data or address, or by a new
-  release after a crash. A start that can't listen adds no ports.
+- That a start gets the ports that it asks for, or else its exit code and the words of its message.
+  The running server is compared with the model on generated restarts.
+- That a start is refused with another server's data or address, or by a new release after a crash.
+  A start whose address is taken leaves the number of ports alone.
 - The limits on a connection: 1,024 bytes in a line, ten minutes of silence, and `busy` when the
   server has run out of file descriptors.
 - That the built server copes with 4,096 ports, 64 clients at once and a kill, and that other users

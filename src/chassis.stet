@@ -38,6 +38,7 @@ pub type Refusal =
   | not_a_member(PortNumber, BundleName)
   | bundle_full(BundleName)
   | speed_mismatch(port_speed: Speed, bundle_speed: Speed)
+  | in_use(PortNumber)
 
 pub fn Chassis.new(last: PortNumber) -> Chassis {
   claim every number: PortNumber {
@@ -123,6 +124,18 @@ fn Chassis.free_port(self, number: PortNumber) -> Port {
   port
 }
 
+// Returns the lowest port above `last` that has a setting, which would be lost if it were dropped.
+pub fn Chassis.first_in_use_above(self, last: PortNumber) -> PortNumber? {
+  claim (result is none) == is_unused_above(self, last)
+  claim if result is some(number) { is_first_in_use_above(self, last, number) }
+
+  for number, port in @ports {
+    if number > last and port != Port {} { return number }
+  }
+
+  none
+}
+
 // ## Terms for claims
 
 pub spec fn is_free(chassis: Chassis, number: PortNumber) -> Bool {
@@ -141,6 +154,21 @@ pub spec fn all_members_run_at(chassis: Chassis, name: BundleName, speed: Speed)
   every _, port in chassis.ports {
     if port.bundle == name { port.speed == speed }
   }
+}
+
+spec fn is_unused(port: Port) -> Bool { port.bundle is none and port.speed == :gbit_1 }
+
+pub spec fn is_unused_above(chassis: Chassis, last: PortNumber) -> Bool {
+  every number, port in chassis.ports { number <= last or is_unused(port) }
+}
+
+pub spec fn is_first_in_use_above(chassis: Chassis, last: PortNumber, number: PortNumber) -> Bool {
+  number > last
+    and chassis.ports.get(number) is some(port)
+    and not is_unused(port)
+    and every lower, other in chassis.ports {
+      if last < lower < number { is_unused(other) }
+    }
 }
 
 spec fn differs_only_at(before: Chassis, after: Chassis, number: PortNumber) -> Bool {
@@ -252,5 +280,21 @@ pub fn Chassis.grow_to(edit self, last: PortNumber) {
 
     prove if number <= @ports.size { @ports.keys()[number - 1] == number }
     if not @ports.has(number) { @ports[number] = Port {} }
+  }
+}
+
+// Drops the ports above `last`, or refuses and drops none.
+pub fn Chassis.shrink_to(edit self, last: PortNumber) {
+  claim succeeds == is_unused_above(old self, last)
+  claim if succeeds {
+    every number: PortNumber {
+      @ports.get(number) == if number <= last { (old @ports).get(number) } else { none }
+    }
+  }
+
+  if @first_in_use_above(last) is some(number) { fail Refusal.in_use(number) }
+  while @ports.size > last {
+    prove @ports.keys()[@ports.size - 1] == @ports.size
+    @ports.swap_remove(@ports.size)
   }
 }

@@ -11,7 +11,9 @@ pub type Command =
   | add(PortNumber, BundleName)
   | remove(PortNumber, BundleName)
   | set_bundle_speed(BundleName, Speed)
-  | grow_to(PortNumber)  // No request makes this one. It comes from --ports, at a start.
+  // No request makes these two. They come from --ports, at a start.
+  | grow_to(PortNumber)
+  | shrink_to(PortNumber)
 
 pub Command is Bytes { is_saved = true }
 
@@ -43,6 +45,14 @@ pub fn apply(edit state: Chassis, command: Command) -> Report {
     }
   }
 
+  // **No start loses a setting.** A port that's in a bundle, or at any speed but 1G, stays as it
+  // is.
+  claim if command is :grow_to(_) | :shrink_to(_) {
+    every number, was in old state.ports {
+      if was.bundle is not none or was.speed != :gbit_1 { state.ports.get(number) == was }
+    }
+  }
+
   // **True reports.** A report shows just the port and the bundle that the command named, or every
   // port of a bundle whose speed it set. It shows everything as the command left it.
   claim if succeeds {
@@ -50,7 +60,10 @@ pub fn apply(edit state: Chassis, command: Command) -> Report {
   }
 
   claim if succeeds { chassis.is_ascending(result.ports.keys()) }
-  claim if succeeds and command is :set_speed(_, _) | :grow_to(_) { result.bundles.size == 0 }
+  claim if succeeds and command is :set_speed(_, _) | :grow_to(_) | :shrink_to(_) {
+    result.bundles.size == 0
+  }
+
   claim if succeeds and command is :add(_, name) | :remove(_, name) | :set_bundle_speed(name, _) {
     result.bundles.size == 1 and result.bundles[0].name == name
   }
@@ -84,6 +97,10 @@ pub fn apply(edit state: Chassis, command: Command) -> Report {
       state.grow_to(last)
       Report {}
     }
+    :shrink_to(last) => {
+      state.shrink_to(last)
+      Report {}
+    }
   }
 }
 
@@ -102,6 +119,7 @@ spec fn is_valid(command: Command, state: Chassis) -> Bool {
     :remove(number, name) => chassis.is_member(state, number, name)
     :set_bundle_speed(name, _) => any _, port in state.ports { port.bundle == name }
     :grow_to(_) => true
+    :shrink_to(last) => chassis.is_unused_above(state, last)
   }
 }
 
@@ -117,6 +135,7 @@ spec fn port_after(command: Command, number: PortNumber, before: Port?) -> Port?
     :add(named, name) if named == number => Port { ..was, bundle: name }
     :remove(named, _) if named == number => Port { ..was, bundle: none }
     :set_bundle_speed(name, speed) if was.bundle == name => Port { ..was, speed }
+    :shrink_to(last) if number > last => none
     else => was
   }
 }
@@ -125,7 +144,7 @@ spec fn is_shown(number: PortNumber, command: Command, state: Chassis) -> Bool {
   match command {
     :set_speed(named, _) | :add(named, _) | :remove(named, _) => named == number
     :set_bundle_speed(name, _) => chassis.is_member(state, number, name)
-    :grow_to(_) => false
+    :grow_to(_) | :shrink_to(_) => false
   }
 }
 
@@ -153,5 +172,7 @@ spec fn is_reason(refusal: Refusal, command: Command, state: Chassis) -> Bool {
       and chassis.has_room(state, name)
       and port_speed != bundle_speed
       and any _, port in state.ports { port.bundle == name and port.speed == bundle_speed }
+    :in_use(number) =>
+      command is :shrink_to(last) and chassis.is_first_in_use_above(state, last, number)
   }
 }

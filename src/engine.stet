@@ -3,7 +3,7 @@
 import error
 import server/config
 import server/state_machine
-import ./chassis { Chassis, Refusal }
+import ./chassis { Chassis, Port, Refusal }
 import ./commands { Command, Report }
 import ./terms { PortNumber }
 
@@ -28,26 +28,48 @@ pub fn run(folder: Path, last_port: PortNumber, serve: concurrent fn() fails err
   )
 }
 
-// A saved chassis can gain ports. It can't lose any, since their settings would go with them.
+// Adds ports to the saved chassis or drops them. Either is one command, so a crash can't split it.
 fn match_port_count(wanted: PortNumber) {
   claim before execute(command) {
-    command == :grow_to(wanted)
+    last current_chassis returned saved
+      and saved.ports.size != wanted
+      and command
+        == if saved.ports.size < wanted {
+          Command.grow_to(wanted)
+        } else {
+          Command.shrink_to(wanted)
+        }
+  }
+
+  // The port that a refused start names is the lowest that's in the way, as it was saved.
+  claim before in_use_message(ports, number, port) {
+    ports == wanted
       and last current_chassis returned saved
-      and saved.ports.size < wanted
+      and chassis.is_first_in_use_above(saved, wanted, number)
+      and saved.ports.get(number) == port
   }
 
   claim if succeeds {
     last current_chassis returned found and (found.ports.size == wanted or execute returned _)
   }
 
-  saved = current_chassis().ports.size
-  if wanted < saved {
-    fail config.exit_error(2, "--ports is {wanted}, but the saved chassis has {saved} ports")
+  saved = current_chassis()
+  if wanted == saved.ports.size { return }
+
+  // The command would refuse this too, but only after it was saved, and the disk may be full.
+  if saved.first_in_use_above(wanted) is some(number) {
+    fail config.exit_error(2, in_use_message(wanted, number, saved.ports[number]))
   }
 
-  if wanted > saved {
-    _ = execute(:grow_to(wanted)) catch Refusal(_) { panic("growth is never refused") }
-  }
+  command: Command = if wanted > saved.ports.size { :grow_to(wanted) } else { :shrink_to(wanted) }
+  _ = execute(command) catch Refusal(_) { panic("no client can have used a port since the check") }
+}
+
+fn in_use_message(wanted: PortNumber, number: PortNumber, port: Port) -> LogLine {
+  var message: LogLine = "--ports is {wanted}, but port {number} is at {port.speed.label}"
+  if port.bundle is some(name) { message.add(" in {name}") }
+  message.add(". A port can only be dropped if it's free and at 1G")
+  message
 }
 
 pub fn execute(command: Command) -> Report { state_machine.execute(Engine, command) }

@@ -27,12 +27,13 @@ claim never uses chassis.Chassis.add except [commands.apply]
 claim never uses chassis.Chassis.remove except [commands.apply]
 claim never uses chassis.Chassis.set_bundle_speed except [commands.apply]
 claim never uses chassis.Chassis.grow_to except [commands.apply, chassis.Chassis.new]
+claim never uses chassis.Chassis.shrink_to except [commands.apply]
 
 fn main() {
   system.private_file_modes()  // so that this machine's other users can't read what it saves
   options = cli.read<Options>("bundle-server")
 
-  // A start may add ports for good, so one that can't listen has to end before it opens the data.
+  // A start may change the number of ports, so one that can't listen ends before it opens the data.
   config.reserve_port(options.listen.host, options.listen.port)
   with Engine = state_machine.new() {
     engine.run(options.data.path(), options.ports, () => serve(options.listen))

@@ -53,7 +53,7 @@ test "confirmed changes survive a power failure and a restart" {
   })
 }
 
-test "a restart can add ports, but can't drop any" {
+test "a restart can add ports, but can't drop one that's in a bundle" {
   with_server(ports: 1, () => {
     _ = send("before", "ADD 1 uplink")
     start(arguments(ports: 3))
@@ -62,7 +62,7 @@ test "a restart can add ports, but can't drop any" {
 
     shrunk = run_command(arguments(ports: 2).join(" "))
     expect shrunk.exit_code == 2
-    expect shrunk.stderr.contains("--ports is 2, but the saved chassis has 3 ports")
+    expect shrunk.stderr.contains("--ports is 2, but port 3 is at 1G in uplink.")
 
     start(arguments(ports: 3))
     expect send("after", "BUNDLES\nFREE") == "OK 1\nbundle uplink 1G 1 3\nOK 1\nport 2 1G -"
@@ -141,6 +141,75 @@ test "a mistaken --ports can be put right" {
     free = send("after", "FREE")
     expect free.starts_with("OK 47\n") and free.ends_with("\nport 48 10G -")
     expect send("after", "SPEED 49 10G") == "ERR no_such_port the chassis has no port 49"
+  })
+}
+
+// Starts the server, which has to exit with 2. Returns what it wrote to standard error.
+fn refused_start(ports: Int) -> Text {
+  result = run_command(arguments(ports).join(" "))
+  expect result.exit_code == 2
+  result.stderr
+}
+
+// The reply to FREE when just these ports are free, all at 1G.
+fn free_at_1g(numbers: [Int]) -> Text {
+  "OK {numbers.size}" + numbers.map(number => "\nport {number} 1G -").join("")
+}
+
+fn numbers_up_to(last: Int) -> List<Int> { List.filled_by(last, at => at + 1) }
+
+test "a start names the lowest port that's in its way, and works once that's cleared" {
+  bundles = "OK 2\nbundle edge 1G 40\nbundle uplink 1G 1"
+  with_server(ports: 48, () => {
+    _ = send("first", "ADD 1 uplink\nSPEED 48 10G\nADD 40 edge")
+    send_sigterm()
+    expect refused_start(ports: 24)
+      == "error: --ports is 24, but port 40 is at 1G in edge. A port can only be dropped if it's free and at 1G\n"
+    expect refused_start(ports: 47).contains("--ports is 47, but port 48 is at 10G.")
+    start(arguments(ports: 48))
+    expect send("second", "FREE").starts_with("OK 46\n")
+
+    _ = send("second", "SPEED 48 1G")
+    start(arguments(ports: 40))
+    expect send("third", "BUNDLES") == bundles
+    expect send("third", "FREE") == free_at_1g(numbers_up_to(39)[1..])
+
+    kill()
+    expect refused_start(ports: 39).contains("--ports is 39, but port 40 is at 1G in edge.")
+    start(arguments(ports: 40))
+    expect send("fourth", "ADD 41 edge") == "ERR no_such_port the chassis has no port 41"
+
+    start(arguments(ports: 96))
+    expect send("fifth", "BUNDLES") == bundles
+    expect send("fifth", "FREE")
+      == free_at_1g(numbers_up_to(96).filter(number => number != 1 and number != 40))
+    expect send("fifth", "SPEED 40 10G") == "ERR bundled port 40 is in edge"
+  })
+}
+
+test "a port that has left its bundle can be dropped, unless it kept a higher speed" {
+  with_server(ports: 3, () => {
+    _ = send(
+      "before",
+      "ADD 2 core\nBUNDLE-SPEED core 40G\nREMOVE 2 core\nADD 3 core\nREMOVE 3 core",
+    )
+    stop(each(Stop.all))
+    expect refused_start(ports: 1).contains("--ports is 1, but port 2 is at 40G.")
+    start(arguments(ports: 2))
+    expect send("after", "FREE") == "OK 2\nport 1 1G -\nport 2 40G -"
+  })
+}
+
+test "a refused start needs no room on the disk, and doesn't hold up a new release" {
+  with_server(ports: 2, () => {
+    _ = send("before", "SPEED 2 100M")
+    send_sigterm()
+    if each(false, true) { set_disk_fault(:full, optional: true) }
+    expect refused_start(ports: 1).contains("--ports is 1, but port 2 is at 100M.")
+
+    set_disk_fault(:ok)
+    start_build(1, [])
+    expect send("after", "FREE") == "OK 2\nport 1 1G -\nport 2 100M -"
   })
 }
 

@@ -11,8 +11,8 @@ pub type BadRequest = unknown_command | usage(Text) | bad_port | bad_speed | bad
 
 // Upper and lower case are the same in every word.
 pub fn parse(line: [u8]) -> Request {
-  // No client can add ports to the chassis, which could never be undone.
-  claim if succeeds { result is not :change(:grow_to(_)) }
+  // No client can add or drop ports.
+  claim if succeeds { result is not :change(:grow_to(_) | :shrink_to(_)) }
 
   text = line.utf8_lossy().lower_ascii()
   match text.words().list() {
@@ -75,6 +75,7 @@ pub fn refusal_reply(refusal: Refusal) -> Text {
     :speed_mismatch(port_speed, bundle_speed) => {
       "ERR speed_mismatch the port is {port_speed.label} and the bundle is {bundle_speed.label}\n"
     }
+    :in_use(number) => "ERR in_use port {number} is in use\n"  // No request can get this one.
   }
 }
 
