@@ -42,6 +42,9 @@
   to a new one.
 - A port that was used earlier, or was set to 1G, can be dropped like any other that's free and at
   1G. If a later start adds it again, it's free, at 1G.
+- The line about a change in the number of ports is written just before the change is saved. So a
+  start that then crashes, or can't save, may have written it and kept the old number. A first start,
+  a refused one, or one with the same number writes no such line.
 - A start that can't listen exits before it opens the data, so the number of ports stays as it was.
   That isn't so with TCP port 0, which can't be reserved ahead. A client that connects while the data
   loads waits.

@@ -15,6 +15,10 @@ they're all free and at 1G. Otherwise the server drops none and exits with 2, na
 that's in the way, with its speed and any bundle. Start with the old number to clear that port. No
 client can add or drop ports.
 
+So that a typo is seen at once, a start that changes the number says so on standard error:
+
+    changing the number of ports from 48 to 480
+
 ## The protocol
 A request is one line. Type it into any TCP client, or from bash:
 
@@ -110,8 +114,8 @@ rules accept can still get `unavailable` or `unconfirmed`.
   many simulated interleavings.
 - That a change is saved whole or not at all, and a confirmed one is kept, through simulated crashes,
   power losses and disk faults. That includes a restart that adds ports.
-- That a start gets the ports that it asks for, or else its exit code and the words of its message.
-  The running server is compared with the model on generated restarts.
+- What a start writes about the number of ports, and its exit code when one is in the way. The
+  running server is compared with the model on generated restarts.
 - That a start is refused with another server's data or address, or by a new release after a crash.
   A start whose address is taken leaves the number of ports alone.
 - The limits on a connection: 1,024 bytes in a line, ten minutes of silence, and `busy` when the

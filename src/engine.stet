@@ -61,6 +61,8 @@ fn match_port_count(wanted: PortNumber) {
     fail config.exit_error(2, in_use_message(wanted, number, saved.ports[number]))
   }
 
+  // This comes first, so that a crash can't leave a change that nobody was told of.
+  Log.line("changing the number of ports from {saved.ports.size} to {wanted}")
   command: Command = if wanted > saved.ports.size { :grow_to(wanted) } else { :shrink_to(wanted) }
   _ = execute(command) catch Refusal(_) { panic("no client can have used a port since the check") }
 }

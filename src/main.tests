@@ -131,16 +131,30 @@ test "a first start that can't listen leaves the number of ports open" {
 
 // ## Changing the number of ports
 
-test "a mistaken --ports can be put right" {
+// Starts the server, and returns the lines that it wrote to standard error.
+fn logged_start(ports: Int) -> List<Text> {
+  since = checkpoint()
+  start(arguments(ports))
+  since.log_lines()
+}
+
+test "a mistaken --ports is shown at once, and can be put right" {
   with_server(ports: 48, () => {
     _ = send("before", "ADD 1 uplink\nSPEED 48 10G")
-    start(arguments(ports: 480))
-    start(arguments(ports: 48))
+    expect logged_start(ports: 480) == ["changing the number of ports from 48 to 480"]
+    expect logged_start(ports: 48) == ["changing the number of ports from 480 to 48"]
 
     expect send("after", "BUNDLES") == "OK 1\nbundle uplink 1G 1"
     free = send("after", "FREE")
     expect free.starts_with("OK 47\n") and free.ends_with("\nport 48 10G -")
     expect send("after", "SPEED 49 10G") == "ERR no_such_port the chassis has no port 49"
+  })
+}
+
+test "a first start says nothing of the number of ports" {
+  scenarios.run(main, autostart: false, () => {
+    expect not logged_start(ports: 48).any(line => line.contains("48"))
+    expect send("ann", "FREE").starts_with("OK 48\n")
   })
 }
 
@@ -166,7 +180,7 @@ test "a start names the lowest port that's in its way, and works once that's cle
     expect refused_start(ports: 24)
       == "error: --ports is 24, but port 40 is at 1G in edge. A port can only be dropped if it's free and at 1G\n"
     expect refused_start(ports: 47).contains("--ports is 47, but port 48 is at 10G.")
-    start(arguments(ports: 48))
+    expect logged_start(ports: 48) == []
     expect send("second", "FREE").starts_with("OK 46\n")
 
     _ = send("second", "SPEED 48 1G")
@@ -425,6 +439,10 @@ test "the server gives the model's replies across a restart" (
   })
 }
 
+fn port_count_lines(since: scenarios.Checkpoint) -> List<Text> {
+  since.log_lines().filter(line => line.contains("number of ports"))
+}
+
 // Some requests, and then a restart.
 data Round { steps: List<Step>, how: Stop, ports: model.Number }
 
@@ -437,15 +455,19 @@ test "each start gets the ports that it asks for, unless one in use would be dro
       expect_model_replies("round-{at}", edit plain, round.steps)
       stop(round.how)
 
+      saved = plain.last_port
       since = checkpoint()
       start(arguments(round.ports))
       if plain.start_with(round.ports) is some(obstacle) {
         expect since.exit_codes() == [2]
         expect since.was_logged("--ports is {round.ports}, but {obstacle}.")
-        start(arguments(plain.last_port))
+        start(arguments(saved))
       } else {
         expect since.exit_codes() == []
       }
+
+      change = "changing the number of ports from {saved} to {plain.last_port}"
+      expect port_count_lines(since) == if plain.last_port == saved { [] } else { [change] }
     }
 
     expect_model_replies("after", edit plain, [])
