@@ -113,7 +113,7 @@ rules accept can still get `unavailable` or `unconfirmed`.
 - That the replies to concurrent clients fit some serial order. The running server is checked under
   many simulated interleavings.
 - That a change is saved whole or not at all, and a confirmed one is kept, through simulated crashes,
-  power losses and disk faults. That includes a restart that adds ports.
+  power losses and disk faults. That includes a start that adds or drops ports, or is refused.
 - What a start writes about the number of ports, and its exit code when one is in the way. The
   running server is compared with the model on generated restarts.
 - That a start is refused with another server's data or address, or by a new release after a crash.

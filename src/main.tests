@@ -620,3 +620,36 @@ test "whatever fails as a restart adds ports, the old ones are kept and the new 
     expect send("after", "FREE") == "OK 3\nport 1 10G -\nport 3 1G -\nport 4 5G -"
   })
 }
+
+test "whatever fails during a start, it leaves the old number of ports or the new one" {
+  ports = each(3, 9)
+  with_server(ports: 6, () => {
+    _ = send("before", "SPEED 1 10G\nSPEED 2 25G\nADD 2 uplink\nADD 5 core\nREMOVE 5 core")
+    stop(each(Stop.sigterm, Stop.kill))
+    since = checkpoint()
+    simulate(() => start(arguments(ports)))
+
+    // A start that's cut short is made again, and reports any number that it finds but the new one.
+    expect Set.of(port_count_lines(since)).keys()
+      == ["changing the number of ports from 6 to {ports}"]
+
+    // Once the server has answered, the new number is there to stay.
+    expect send("started", "SPEED 3 5G") == "OK 1\nport 3 5G -"
+    power_loss()
+    expect not logged_start(ports).any(line => line.contains("number of ports"))
+    expect send("after", "BUNDLES") == "OK 1\nbundle uplink 25G 2"
+    expect send("after", "FREE").starts_with("OK {ports - 1}\nport 1 10G -\nport 3 5G -")
+  })
+}
+
+test "whatever fails during a start with too few ports, none is dropped" {
+  with_server(ports: 4, () => {
+    _ = send("before", "SPEED 1 10G\nADD 3 uplink")
+    stop(each(Stop.sigterm, Stop.kill))
+    simulate(() => { _ = run_command(arguments(ports: 2).join(" ")) })
+
+    expect not logged_start(ports: 4).any(line => line.contains("number of ports"))
+    expect send("after", "BUNDLES") == "OK 1\nbundle uplink 1G 3"
+    expect send("after", "FREE") == "OK 3\nport 1 10G -\nport 2 1G -\nport 4 1G -"
+  })
+}
