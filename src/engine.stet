@@ -20,7 +20,12 @@ pub fn run(folder: Path, last_port: PortNumber, serve: concurrent fn() fails err
     folder,
     () => Chassis.new(last_port),
     execute: (edit state, command) => commands.apply(edit state, command),
-    look_up: (state, _) => copy state,
+    look_up: (state, _) => {
+      // **True listings.** What a listing is made from is the chassis as it really is.
+      claim identical(result, state)
+
+      copy state
+    },
     serve: () => {
       match_port_count(last_port)
       serve()
@@ -76,4 +81,11 @@ fn in_use_message(wanted: PortNumber, number: PortNumber, port: Port) -> LogLine
 
 pub fn execute(command: Command) -> Report { state_machine.execute(Engine, command) }
 
-pub fn current_chassis() -> Chassis { state_machine.look_up(Engine, WholeChassis {}) }
+pub fn current_chassis() -> Chassis {
+  claim if succeeds {
+    last state_machine.look_up<Chassis, Command, WholeChassis, Report, Refusal, Chassis> returned found
+      and identical(result, found)
+  }
+
+  state_machine.look_up(Engine, WholeChassis {})
+}

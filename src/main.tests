@@ -241,6 +241,15 @@ test "bundles are listed by name, and their ports are no longer free" {
   })
 }
 
+test "the listings show a chassis of any size as it is" (one: PortNumber, other: PortNumber) {
+  (bundled, size) = (min(one, other), max(one, other))
+  with_server(ports: size, () => {
+    _ = send("ann", "ADD {bundled} edge")
+    expect send("bo", "BUNDLES") == "OK 1\nbundle edge 1G {bundled}"
+    expect send("bo", "FREE") == free_at_1g(numbers_up_to(size).filter(number => number != bundled))
+  })
+}
+
 test "a bundled port can't change its speed or join a bundle" {
   request = each("SPEED 1 10G", "SPEED 1 1G", "ADD 1 core", "ADD 1 uplink")
   with_server(ports: 1, () => {

@@ -49,6 +49,12 @@ fn parse_name(word: Str) -> BundleName { BundleName.of(word) else fail BadReques
 // ## Replies
 
 pub fn report_reply(report: Report) -> Text {
+  // Each port and each bundle has its line, whatever the report's size.
+  claim result
+    == "OK {report.ports.size + report.bundles.size}\n"
+      + report.ports.entry_list().map(entry => port_line(entry.key, entry.value)).join("")
+      + report.bundles.map(bundle => bundle_line(bundle)).join("")
+
   var reply = "OK {report.ports.size + report.bundles.size}\n"
   for number, port in report.ports { reply.add(port_line(number, port)) }
   for bundle in report.bundles { reply.add(bundle_line(bundle)) }

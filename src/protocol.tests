@@ -59,6 +59,22 @@ test "every command names the port and the speed that were sent" (
   expect parse("BUNDLE-SPEED a {speed.label}") == :change(:set_bundle_speed("a", speed))
 }
 
+// Generated reports would miss a slip at just one number.
+test "every port is listed under its own number, free or in a bundle" {
+  for number in 1..=4_096 {
+    for speed in Speed.all {
+      expect port_line(number, Port { speed }) == "port {number} {speed.label} -\n"
+      expect port_line(number, Port { speed, bundle: "a" }) == "port {number} {speed.label} a\n"
+    }
+
+    for count in 1..=min(8, number) {
+      members = List.filled_by(count, at => PortNumber(number - count + 1 + at))
+      listed = members.map(member => "{member}").join(" ")
+      expect bundle_line(Bundle { name: "a", speed: :gbit_1, members }) == "bundle a 1G {listed}\n"
+    }
+  }
+}
+
 test "a client can read back everything in a report" (report: Report) {
   lines = report_reply(report).lines()
   expect lines[0] == "OK {lines.size - 1}"
