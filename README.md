@@ -89,19 +89,23 @@ These hold for every chassis and every command.
 - Ports can be dropped exactly when all of them are free and at 1G, and the rest stay as they were.
   So neither adding nor dropping ports loses a bundle's member or a speed, and no client can ask for
   either. The port that a refused start picks to name is the lowest that's in the way.
-- A refused change leaves the chassis as it was, and its reason is the first one that's true.
+- A refused change leaves the chassis as it was, and its reason is the first one that's true. The
+  line that's written for a reason begins with that reason's code.
 - An accepted change reports the port and the bundle that it named, as it left them, and nothing
   else. For `BUNDLE-SPEED`, it reports every port of the bundle.
 - `BUNDLES` finds every bundle once, in order of name, with just its ports and their speed. `FREE`
   finds exactly the ports that are in no bundle. Each takes one look at the chassis and changes
-  nothing. Ports always come in order of number.
+  nothing. The copy that it asks the engine for is exact, at any size. Ports always come in order of
+  number.
 - Only a whole line is taken as a request. The change that it's read as goes to the engine unaltered,
-  and the report that's turned into text is the one that came back.
+  and the report that's turned into text is the one that came back. That text has the right count,
+  and then a line for each of the report's ports and bundles, in order.
 
-The proofs don't say which request a line's words stand for, that it's run just once, or what text
-is sent back. They also leave out the engine, which is Stet's `server/state_machine` as
-src/engine.stet sets it up. It runs the commands one at a time and saves them. So a change that the
-rules accept can still get `unavailable` or `unconfirmed`.
+The proofs don't say which request a line's words stand for, or that it's run just once. Nor do they
+cover the words in a reply's lines, a refusal's way from the rules to its line, or the sending. They
+also leave out the engine, which is Stet's `server/state_machine`, and how src/engine.stet hands it
+commands. It runs them one at a time and saves them. So a change that the rules accept can still get
+`unavailable` or `unconfirmed`.
 
 ## What's checked as it runs
 - A saved chassis is checked as it's loaded, for one speed and at most eight ports in each bundle,
@@ -109,7 +113,8 @@ rules accept can still get `unavailable` or `unconfirmed`.
 
 ## What's only tested
 - Reading a request's words, and writing replies and errors. The running server is compared with a
-  plain model on generated requests, with and without a restart.
+  plain model on generated requests, with and without a restart. A listing's lines and the built
+  server's refusals are also checked at every port number.
 - That the replies to concurrent clients fit some serial order. The running server is checked under
   many simulated interleavings.
 - That a change is saved whole or not at all, and a confirmed one is kept, through simulated crashes,

@@ -72,6 +72,9 @@ fn bundle_line(bundle: Bundle) -> Text {
 }
 
 pub fn refusal_reply(refusal: Refusal) -> Text {
+  // **True reasons.** The code depends on the kind of refusal alone, whatever port or name it has.
+  claim result.starts_with(code_of(refusal))
+
   match refusal {
     :no_such_port(number) => "ERR no_such_port the chassis has no port {number}\n"
     :no_such_bundle(name) => "ERR no_such_bundle no port is in {name}\n"
@@ -82,6 +85,18 @@ pub fn refusal_reply(refusal: Refusal) -> Text {
       "ERR speed_mismatch the port is {port_speed.label} and the bundle is {bundle_speed.label}\n"
     }
     :in_use(number) => "ERR in_use port {number} is in use\n"  // No request can get this one.
+  }
+}
+
+spec fn code_of(refusal: Refusal) -> Str {
+  match refusal {
+    :no_such_port(_) => "ERR no_such_port "
+    :no_such_bundle(_) => "ERR no_such_bundle "
+    :bundled(_, _) => "ERR bundled "
+    :not_a_member(_, _) => "ERR not_a_member "
+    :bundle_full(_) => "ERR bundle_full "
+    :speed_mismatch(_, _) => "ERR speed_mismatch "
+    :in_use(_) => "ERR in_use "
   }
 }
 

@@ -94,3 +94,26 @@ test "a client can read back everything in a report" (report: Report) {
 
   expect read_back == report and read_back.ports.keys() == report.ports.keys()
 }
+
+test "a refusal names its own port, whatever the number" {
+  for number in 1..=4_096 {
+    expect refusal_reply(:no_such_port(number))
+      == "ERR no_such_port the chassis has no port {number}\n"
+    expect refusal_reply(:bundled(number, "edge")) == "ERR bundled port {number} is in edge\n"
+    expect refusal_reply(:not_a_member(number, "edge"))
+      == "ERR not_a_member port {number} isn't in edge\n"
+  }
+}
+
+test "a refusal names its own bundle" (name: BundleName) {
+  expect refusal_reply(:no_such_bundle(name)) == "ERR no_such_bundle no port is in {name}\n"
+  expect refusal_reply(:bundled(1, name)) == "ERR bundled port 1 is in {name}\n"
+  expect refusal_reply(:not_a_member(1, name)) == "ERR not_a_member port 1 isn't in {name}\n"
+  expect refusal_reply(:bundle_full(name)) == "ERR bundle_full {name} already has 8 ports\n"
+}
+
+test "a mismatch names the port's speed and then the bundle's" {
+  (port, bundle) = (each(Speed.all), each(Speed.all))
+  expect refusal_reply(:speed_mismatch(port, bundle))
+    == "ERR speed_mismatch the port is {port.label} and the bundle is {bundle.label}\n"
+}
