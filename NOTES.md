@@ -1,17 +1,7 @@
 # Notes
 
 ## Open questions about the spec
-- **Should a port take on its bundle's speed when it's added?** The spec doesn't say. The request is
-  refused if the speeds differ, so that no request changes a speed that it didn't name.
-- **Can every port run at every speed?** The spec gives no limits for a port, so it can. A change to
-  a whole bundle then fails only if there's no such bundle, or if it can't be saved.
-- **Who may make changes?** The spec names engineers, scripts and operators, but no sign-in or roles.
-  Anyone who can connect may send any request.
-- **Does the server drive real hardware?** The spec names no interface to it. The server only keeps
-  the configuration.
-- **Should a script's requests all run if it hangs up without reading the replies?** They stop once
-  a reply can't be sent, so a batch may be half done. Running the rest would make changes that
-  nobody hears about.
+None.
 
 ## Rules that must always hold
 1. All the ports in a bundle run at the same speed.
@@ -26,6 +16,11 @@
 9. A crash during a start leaves the old number of ports or the new one, and nothing in between.
 
 ## Other rules
+- `ADD` refuses a port of another speed than the bundle's, so no request changes a speed that it
+  didn't name.
+- Every port can run at every speed.
+- There's no sign-in, so anyone who can connect may send any request.
+- The server drives no hardware. It only keeps the configuration.
 - Upper and lower case are the same in every word, and a bundle's name is shown in lower case.
 - Ports are listed by number, and bundles by name.
 - A removed port keeps the speed that it had in the bundle.
@@ -35,6 +30,7 @@
   `bundle_full` and `speed_mismatch`.
 - A client may send several requests without waiting. They're answered in order, a refusal doesn't
   stop the later ones, and other clients' requests may run between them.
+- A script that hangs up without reading its replies may have its later requests left unrun.
 - A blank line gets no reply. A last line with no line ending isn't run, since it may be cut short.
 - A connection is closed after ten minutes of silence, or at once if it begins as HTTP does. Neither
   gets a reply.
