@@ -70,9 +70,9 @@ No other error changes anything. After `unconfirmed`, or if no reply comes, chec
 A script has to read its replies. If it hangs up first, its later requests may not be run. If it
 sends megabytes before it reads, it stalls, and is disconnected after a minute.
 
-Stop the server with SIGTERM or Ctrl-C before you upgrade it. After a crash, or a stop on a full
-disk, a new release won't run the commands that the old one logged, so start and stop the old one
-first.
+Stop the server with SIGTERM or Ctrl-C before you upgrade it. After a crash, a stop on a full
+disk, or a start that changed the number of ports and then couldn't listen, a new release won't run
+the commands that the old one logged. So start and stop the old one first, with the same `--ports`.
 
 ## What's proved
 These hold for every chassis and every command.
