@@ -33,6 +33,10 @@ fn stop(how: Stop) {
   }
 }
 
+fn port_count_lines(since: scenarios.Checkpoint) -> List<Text> {
+  since.log_lines().filter(line => line.contains("number of ports"))
+}
+
 test "one client sees the speed that another has set" {
   with_server(ports: 2, () => {
     expect send("ann", "SPEED 2 10G") == "OK 1\nport 2 10G -"
@@ -103,7 +107,9 @@ test "a second server can't share the first one's data or address" {
   with_server(ports: 1, () => {
     _ = send("ann", "SPEED 1 10G")
     expect run_command("--listen {flags} --ports 2").exit_code == code
+    since = checkpoint()
     start([])
+    expect port_count_lines(since) == []
     expect send("bo", "FREE") == "OK 1\nport 1 10G -"
   })
 }
@@ -115,7 +121,9 @@ test "a start that can't listen adds no ports to the chassis" {
     start(["--listen", "127.0.0.1:8090", "--data", "other", "--ports", "1"])
     expect run_command(arguments(ports: 20).join(" ")).exit_code == 1
 
+    since = checkpoint()
     start(arguments(ports: 2))
+    expect port_count_lines(since) == []
     expect send("after", "FREE") == "OK 2\nport 1 10G -\nport 2 1G -"
   })
 }
@@ -124,7 +132,9 @@ test "a first start that can't listen leaves the number of ports open" {
   with_server(ports: 1, () => {
     expect run_command("--listen 127.0.0.1:8090 --data new --ports 20").exit_code == 1
 
+    since = checkpoint()
     start(["--listen", "127.0.0.1:8090", "--data", "new", "--ports", "2"])
+    expect port_count_lines(since) == []
     expect send("after", "FREE") == "OK 2\nport 1 1G -\nport 2 1G -"
   })
 }
@@ -446,10 +456,6 @@ test "the server gives the model's replies across a restart" (
     start(arguments(plain.last_port))
     expect_model_replies("after", edit plain, after)
   })
-}
-
-fn port_count_lines(since: scenarios.Checkpoint) -> List<Text> {
-  since.log_lines().filter(line => line.contains("number of ports"))
 }
 
 // Some requests, and then a restart.
