@@ -1,7 +1,10 @@
 # Notes
 
 ## Open questions about the spec
-None.
+1. Should `EXPECT bundle core 1G 97` give `no_such_port` on a chassis of 96 ports? For now it gives
+   `not_as_expected` with the bundle's line, and only `EXPECT port` gives `no_such_port`.
+2. Should `CHECK` foresee `unavailable`? It saves nothing, so for now it gives the rules' answer even
+   on a full disk, where `COMMIT` would get `unavailable`.
 
 ## Rules that must always hold
 1. All the ports in a bundle run at the same speed.
@@ -9,11 +12,17 @@ None.
 3. A port is in at most one bundle, and leaves it only when someone removes it.
 4. Nobody can change the speed of one bundled port. A change to a bundle's speed reaches all of its
    ports or none, and no other port.
-5. A reply shows the port and its bundle as my request left them, and a refusal changes nothing.
-6. However many of us send requests at once, the replies are those of some one-at-a-time order.
+5. A reply shows the port and its bundle as my request or my whole batch left them, and a refusal
+   changes nothing. `CHECK` shows them as the batch would leave them.
+6. However many of us send requests at once, the replies are those of some one-at-a-time order, in
+   which a `COMMIT` is one request.
 7. A change that was confirmed is still there after a crash or a restart.
 8. No start, whatever its `--ports`, loses a bundle's member or a speed that someone set.
 9. A crash during a start leaves the old number of ports or the new one, and nothing in between.
+10. A batch happens whole or not at all, even through a crash, and no other client ever sees or acts
+    on it half done.
+11. An accepted batch does just what its changes would, sent singly with nobody else connected.
+12. Only a `COMMIT` makes a batch's steps change anything.
 
 ## Other rules
 - `ADD` refuses a port of another speed than the bundle's, so no request changes a speed that it
@@ -30,10 +39,18 @@ None.
   `bundle_full` and `speed_mismatch`.
 - A client may send several requests without waiting. They're answered in order, a refusal doesn't
   stop the later ones, and other clients' requests may run between them.
+- `COMMIT`, `ABORT` or `CHECK` with extra words is a malformed line like any other. It spoils the
+  batch, and doesn't end it. A blank line doesn't spoil a batch.
+- In a spoiled batch, a malformed line still gets its usual error, `BEGIN` gets `in_batch`, and the
+  listings still answer. Only the 1,001st step gets `batch_full`, and later ones get `spoiled`.
+- `EXPECT bundle lab 4 5` has members without a speed, so it's `usage` and not `bad_speed`. A member
+  is named twice even if it's spelled `4` and `04`.
+- A `CHECK` that's refused doesn't spoil the batch.
+- Every `COMMIT` of an unspoiled batch is saved, so it can get `unavailable` even if it has no changes.
 - A script that hangs up without reading its replies may have its later requests left unrun.
 - A blank line gets no reply. A last line with no line ending isn't run, since it may be cut short.
-- A connection is closed after ten minutes of silence, or at once if it begins as HTTP does. Neither
-  gets a reply.
+- A connection is closed after ten minutes of silence, even with a batch open, or at once if it begins
+  as HTTP does. Neither gets a reply.
 - When the server is full, a client that hasn't sent anything yet may get `busy`, and lose its place
   to a new one.
 - A port that was used earlier, or was set to 1G, can be dropped like any other that's free and at
