@@ -1,0 +1,36 @@
+// Several changes, made as one.
+must not panic
+
+import ./chassis { Chassis, Refusal }
+import ./commands { Command, Report }
+import ./terms { BundleName, PortNumber }
+
+// A command that a client may send.
+pub type Change = Command where it is not :grow_to(_) | :shrink_to(_)
+
+pub type Step = change(Change)
+
+// Steps count from 1. A change that was sent by itself has no step.
+pub data Refused { reason: Refusal, step: Int? = none }
+
+// The engine doesn't undo a refused command, so the steps are tried on a copy.
+pub fn run(edit state: Chassis, steps: [Step]) -> Report {
+  var trial = copy state, shown_ports = Set<PortNumber>(), shown_bundles = Set<BundleName>()
+  for at, step in steps {
+    shown = take_step(edit trial, step) catch reason { fail Refused { reason, step: at + 1 } }
+    for number, _ in shown.ports { shown_ports.add(number) }
+    for bundle in shown.bundles { shown_bundles.add(bundle.name) }
+  }
+
+  state = trial
+  Report {
+    ports: state.ports.filter((number, _) => shown_ports.has(number)),
+    bundles: shown_bundles.keys().sorted().map(name => state.bundle(name)),
+  }
+}
+
+fn take_step(edit state: Chassis, step: Step) -> Report {
+  match step {
+    :change(command) => commands.apply(edit state, command)
+  }
+}
