@@ -1,14 +1,17 @@
 // Several changes, made as one.
 must not panic
 
-import ./chassis { Chassis, Refusal }
+import ./chassis { Bundle, Chassis, Port, Refusal }
 import ./commands { Command, Report }
 import ./terms { BundleName, PortNumber }
 
 // A command that a client may send.
 pub type Change = Command where it is not :grow_to(_) | :shrink_to(_)
 
-pub type Step = change(Change)
+// How a port or a bundle has to stand. A bundle's members are in order, as a reply shows them.
+pub type Expectation = port(PortNumber, Port) | bundle(Bundle)
+
+pub type Step = change(Change) | expectation(Expectation)
 
 // Steps count from 1. A change that was sent by itself has no step.
 pub data Refused { reason: Refusal, step: Int? = none }
@@ -32,5 +35,22 @@ pub fn run(edit state: Chassis, steps: [Step]) -> Report {
 fn take_step(edit state: Chassis, step: Step) -> Report {
   match step {
     :change(command) => commands.apply(edit state, command)
+    :expectation(expected) => {
+      compare(state, expected)
+      Report {}
+    }
+  }
+}
+
+fn compare(state: Chassis, expected: Expectation) {
+  match expected {
+    :port(number, port) => {
+      found = state.ports.get(number) else fail Refusal.no_such_port(number)
+      if found != port { fail Refusal.unexpected_port(number, found) }
+    }
+    :bundle(bundle) => {
+      found = state.bundle(bundle.name)
+      if found != bundle { fail Refusal.unexpected_bundle(found) }
+    }
   }
 }

@@ -1,5 +1,3 @@
-import ./chassis { Bundle, Port }
-
 // Ports 1 and 3 are in edge, and the other two are free.
 fn small_chassis() -> Chassis {
   var state = Chassis.new(4)
@@ -38,4 +36,37 @@ test "the first refused step is named, and the earlier ones are undone" {
 test "an empty batch changes and shows nothing" {
   var state = small_chassis()
   expect run(edit state, []) == Report {} and state == small_chassis()
+}
+
+test "an expectation sees what the earlier steps left, and shows nothing" {
+  var state = small_chassis()
+  report = run(edit state, [
+    :expectation(:bundle(Bundle { name: "lab", speed: none, members: [] })),
+    :change(:add(2, "lab")),
+    :expectation(:port(2, Port { bundle: "lab" })),
+    :expectation(:port(4, Port {})),
+    :expectation(:bundle(Bundle { name: "edge", speed: :gbit_1, members: [1, 3] })),
+  ])
+
+  expect report.ports.keys() == [2] and report.bundles.map(bundle => bundle.name) == ["lab"]
+}
+
+test "a port that differs in any way isn't as expected" {
+  port = each(Port {}, Port { bundle: "core" }, Port { speed: :gbit_5, bundle: "edge" })
+  var state = small_chassis()
+  expect run(edit state, [:expectation(:port(1, port))]) fails Refused(refused)
+    and refused.reason == :unexpected_port(1, Port { bundle: "edge" })
+}
+
+test "a bundle that differs in any way isn't as expected" {
+  edge = Bundle { name: "edge", speed: :gbit_1, members: [1, 3] }
+  bundle = each(
+    Bundle { ..edge, speed: :gbit_5 },
+    Bundle { ..edge, members: [1] },
+    Bundle { ..edge, members: [1, 3, 5] },
+    Bundle { ..edge, speed: none, members: [] },
+  )
+  var state = small_chassis()
+  expect run(edit state, [:expectation(:bundle(bundle))]) fails Refused(refused)
+    and refused.reason == :unexpected_bundle(edge)
 }

@@ -39,6 +39,9 @@ pub type Refusal =
   | bundle_full(BundleName)
   | speed_mismatch(port_speed: Speed, bundle_speed: Speed)
   | in_use(PortNumber)
+  // These two hold what was found.
+  | unexpected_port(PortNumber, Port)
+  | unexpected_bundle(Bundle)
 
 pub fn Chassis.new(last: PortNumber) -> Chassis {
   claim every number: PortNumber {

@@ -174,5 +174,6 @@ spec fn is_reason(refusal: Refusal, command: Command, state: Chassis) -> Bool {
       and any _, port in state.ports { port.bundle == name and port.speed == bundle_speed }
     :in_use(number) =>
       command is :shrink_to(last) and chassis.is_first_in_use_above(state, last, number)
+    :unexpected_port(_, _) | :unexpected_bundle(_) => false
   }
 }

@@ -85,6 +85,8 @@ pub fn refusal_reply(refusal: Refusal) -> Text {
       "ERR speed_mismatch the port is {port_speed.label} and the bundle is {bundle_speed.label}\n"
     }
     :in_use(number) => "ERR in_use port {number} is in use\n"  // No request can get this one.
+    :unexpected_port(number, port) => "ERR not_as_expected found {port_line(number, port)}"
+    :unexpected_bundle(bundle) => "ERR not_as_expected found {bundle_line(bundle)}"
   }
 }
 
@@ -97,6 +99,7 @@ spec fn code_of(refusal: Refusal) -> Str {
     :bundle_full(_) => "ERR bundle_full "
     :speed_mismatch(_, _) => "ERR speed_mismatch "
     :in_use(_) => "ERR in_use "
+    :unexpected_port(_, _) | :unexpected_bundle(_) => "ERR not_as_expected "
   }
 }
 
