@@ -1,17 +1,19 @@
-// The state machine that owns the chassis. It runs one command at a time, whichever client sent it,
-// and answers once the command is on disk.
+// The state machine that owns the chassis. It runs one command or batch at a time, whichever client
+// sent it, and answers once that's on disk.
 import error
 import server/config
 import server/state_machine
-import ./chassis { Chassis, Port, Refusal }
+import ./batch { Refused, Step }
+import ./chassis { Chassis, Port }
 import ./commands { Command, Report }
+import ./entry { Entry }
 import ./terms { PortNumber }
 
 // The only query takes a copy of the chassis, so that a long listing is built outside the engine.
 pub data WholeChassis {}
 
 pub shared port Engine =
-  state_machine.Machine<Chassis, Command, WholeChassis, Report, Refusal, Chassis>
+  state_machine.Machine<Chassis, Entry, WholeChassis, Report, Refused, Chassis>
 
 // Loads what was saved in `folder`, and runs the engine for as long as `serve` runs.
 pub fn run(folder: Path, last_port: PortNumber, serve: concurrent fn() fails error.Error) {
@@ -19,7 +21,7 @@ pub fn run(folder: Path, last_port: PortNumber, serve: concurrent fn() fails err
     Engine,
     folder,
     () => Chassis.new(last_port),
-    execute: (edit state, command) => commands.apply(edit state, command),
+    execute: (edit state, logged) => logged.run(edit state),
     look_up: (state, _) => {
       // **True listings.** What a listing is made from is the chassis as it really is.
       claim identical(result, state)
@@ -69,7 +71,7 @@ fn match_port_count(wanted: PortNumber) {
   // This comes first, so that a crash can't leave a change that nobody was told of.
   Log.line("changing the number of ports from {saved.ports.size} to {wanted}")
   command: Command = if wanted > saved.ports.size { :grow_to(wanted) } else { :shrink_to(wanted) }
-  _ = execute(command) catch Refusal(_) { panic("no client can have used a port since the check") }
+  _ = execute(command) catch Refused(_) { panic("no client can have used a port since the check") }
 }
 
 fn in_use_message(wanted: PortNumber, number: PortNumber, port: Port) -> LogLine {
@@ -79,11 +81,17 @@ fn in_use_message(wanted: PortNumber, number: PortNumber, port: Port) -> LogLine
   message
 }
 
-pub fn execute(command: Command) -> Report { state_machine.execute(Engine, command) }
+pub fn execute(command: Command) -> Report {
+  state_machine.execute(Engine, Entry { work: :single(command) })
+}
+
+pub fn commit(take steps: List<Step>) -> Report {
+  state_machine.execute(Engine, Entry { work: :batch(steps) })
+}
 
 pub fn current_chassis() -> Chassis {
   claim if succeeds {
-    last state_machine.look_up<Chassis, Command, WholeChassis, Report, Refusal, Chassis> returned found
+    last state_machine.look_up<Chassis, Entry, WholeChassis, Report, Refused, Chassis> returned found
       and identical(result, found)
   }
 

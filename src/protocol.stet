@@ -71,22 +71,23 @@ fn bundle_line(bundle: Bundle) -> Text {
   line + "\n"
 }
 
-pub fn refusal_reply(refusal: Refusal) -> Text {
+pub fn refusal_reply(refusal: Refusal, step: Int? = none) -> Text {
   // **True reasons.** The code depends on the kind of refusal alone, whatever port or name it has.
   claim result.starts_with(code_of(refusal))
 
+  at = if step is some(number) { "step {number}: " } else { "" }
   match refusal {
-    :no_such_port(number) => "ERR no_such_port the chassis has no port {number}\n"
-    :no_such_bundle(name) => "ERR no_such_bundle no port is in {name}\n"
-    :bundled(number, name) => "ERR bundled port {number} is in {name}\n"
-    :not_a_member(number, name) => "ERR not_a_member port {number} isn't in {name}\n"
-    :bundle_full(name) => "ERR bundle_full {name} already has {chassis.max_members} ports\n"
-    :speed_mismatch(port_speed, bundle_speed) => {
-      "ERR speed_mismatch the port is {port_speed.label} and the bundle is {bundle_speed.label}\n"
+    :no_such_port(number) => "ERR no_such_port {at}the chassis has no port {number}\n"
+    :no_such_bundle(name) => "ERR no_such_bundle {at}no port is in {name}\n"
+    :bundled(number, name) => "ERR bundled {at}port {number} is in {name}\n"
+    :not_a_member(number, name) => "ERR not_a_member {at}port {number} isn't in {name}\n"
+    :bundle_full(name) => "ERR bundle_full {at}{name} already has {chassis.max_members} ports\n"
+    :speed_mismatch(port, bundle) => {
+      "ERR speed_mismatch {at}the port is {port.label} and the bundle is {bundle.label}\n"
     }
-    :in_use(number) => "ERR in_use port {number} is in use\n"  // No request can get this one.
-    :unexpected_port(number, port) => "ERR not_as_expected found {port_line(number, port)}"
-    :unexpected_bundle(bundle) => "ERR not_as_expected found {bundle_line(bundle)}"
+    :in_use(number) => "ERR in_use {at}port {number} is in use\n"  // No request can get this one.
+    :unexpected_port(number, port) => "ERR not_as_expected {at}found {port_line(number, port)}"
+    :unexpected_bundle(bundle) => "ERR not_as_expected {at}found {bundle_line(bundle)}"
   }
 }
 

@@ -117,3 +117,13 @@ test "a mismatch names the port's speed and then the bundle's" {
   expect refusal_reply(:speed_mismatch(port, bundle))
     == "ERR speed_mismatch the port is {port.label} and the bundle is {bundle.label}\n"
 }
+
+test "a refused step gets its usual error, with its number before the explanation" (
+  refusal: Refusal,
+) {
+  [_, code, ..] = refusal_reply(refusal).words().list() else panic("there's no code")
+  explanation = refusal_reply(refusal).trim_prefix("ERR {code} ")
+  for step in 1..=1_000 {
+    expect refusal_reply(refusal, step) == "ERR {code} step {step}: {explanation}"
+  }
+}

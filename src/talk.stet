@@ -2,7 +2,7 @@
 import error
 import net
 import server/listener
-import ./chassis { Refusal }
+import ./batch { Refused }
 import ./commands { Report }
 import ./engine
 import ./protocol { BadRequest, Request }
@@ -42,7 +42,7 @@ pub fn handle_connection(edit connection: listener.Connection) {
           return connection.send(protocol.bad_request_reply(:unknown_command))
         }
         BadRequest(problem) => protocol.bad_request_reply(problem)
-        Refusal(refusal) => protocol.refusal_reply(refusal)
+        Refused(refused) => protocol.refusal_reply(refused.reason, refused.step)
         error.Error(failure) => {
           Log.line("can't carry out a request: {failure}")
 
