@@ -336,6 +336,107 @@ test "a port that's added during a change of speed is either changed too or refu
   })
 }
 
+// ## Batches
+
+const no_batch = "ERR no_batch no batch is open, so send BEGIN first"
+
+// Opens a batch, and checks that each step is only noted.
+fn begin(connection: Str, steps: [Str]) {
+  noted = List.filled_by(steps.size, at => "\nOK 1\nstep {at + 1}").join("")
+  expect send(connection, "BEGIN" + steps.map(step => "\n{step}").join("")) == "OK 0" + noted
+}
+
+fn commit(connection: Str, steps: [Str]) -> Text {
+  begin(connection, steps)
+  send(connection, "COMMIT")
+}
+
+// There are 96 ports. Port 1 is in uplink, and ports 2 and 40 are in core, at 10G.
+fn with_core_and_uplink(scene: fn()) {
+  with_server(ports: 96, () => {
+    _ = send("ann", "ADD 1 uplink\nSPEED 2 10G\nADD 2 core\nSPEED 40 10G\nADD 40 core")
+    scene()
+  })
+}
+
+const core_and_uplink = "OK 2\nbundle core 10G 2 40\nbundle uplink 1G 1"
+
+test "a batch moves a port to a bundle of another speed, and shows nothing until COMMIT" {
+  with_server(ports: 96, () => {
+    _ = send("ann", "ADD 1 uplink\nADD 40 edge\nSPEED 2 10G\nADD 2 core")
+    begin("ann", ["REMOVE 40 edge", "SPEED 40 10G", "ADD 40 core"])
+    for client in ["ann", "bo"] {
+      expect send(client, "BUNDLES")
+        == "OK 3\nbundle core 10G 2\nbundle edge 1G 40\nbundle uplink 1G 1"
+    }
+
+    expect send("ann", "COMMIT") == "OK 3\nport 40 10G core\nbundle core 10G 2 40\nbundle edge -"
+    expect send("bo", "BUNDLES") == core_and_uplink
+  })
+}
+
+test "a refused batch changes nothing, and is over" {
+  with_core_and_uplink(() => {
+    expect commit("ann", ["REMOVE 40 core", "ADD 40 uplink"])
+      == "ERR speed_mismatch step 2: the port is 10G and the bundle is 1G"
+    expect send("ann", "BUNDLES") == core_and_uplink
+    expect send("ann", "COMMIT") == no_batch
+  })
+}
+
+test "a full bundle can swap a port only if the removal comes first" {
+  with_core_and_uplink(() => {
+    for number in 3..=9 { _ = send("ann", "ADD {number} uplink") }
+    expect commit("ann", ["ADD 10 uplink", "REMOVE 1 uplink"])
+      == "ERR bundle_full step 1: uplink already has 8 ports"
+    expect commit("ann", ["REMOVE 1 uplink", "ADD 10 uplink"])
+      == "OK 3\nport 1 1G -\nport 10 1G uplink\nbundle uplink 1G 3 4 5 6 7 8 9 10"
+  })
+}
+
+test "ABORT throws a batch away, and changes are then made singly again" {
+  with_server(ports: 2, () => {
+    begin("ann", ["SPEED 1 10G"])
+    expect send("ann", "ABORT") == "OK 0"
+    expect send("ann", "SPEED 2 5G") == "OK 1\nport 2 5G -"
+    expect commit("ann", []) == "OK 0"
+    expect send("ann", "FREE") == "OK 2\nport 1 1G -\nport 2 5G -"
+  })
+}
+
+test "a batch belongs to its connection, and reserves nothing" {
+  with_server(ports: 1, () => {
+    begin("ann", ["ADD 1 core"])
+    expect send("bo", each("COMMIT", "ABORT")) == no_batch
+    expect send("bo", "ADD 1 edge") == "OK 2\nport 1 1G edge\nbundle edge 1G 1"
+    expect send("ann", "COMMIT") == "ERR bundled step 1: port 1 is in edge"
+  })
+}
+
+type Ending = hang_up | unknown_command | too_long | silence | shutdown
+
+test "a batch is thrown away however its connection ends" {
+  with_server(ports: 1, () => {
+    begin("ann", ["SPEED 1 10G"])
+    match each(Ending.all) {
+      :hang_up => _ = write_bytes("ann", "COMMIT", 1s)
+      :unknown_command => expect write_bytes("ann", "HELLO\nCOMMIT\n", 1s).is_closed()
+      :too_long => expect write_bytes("ann", "FREE".pad_end(1_025) + "\nCOMMIT\n", 1s).is_closed()
+      :silence => expect write_bytes("ann", "", 11m).is_closed()
+      :shutdown => {
+        since = checkpoint()
+        send_sigterm()
+        expect since.exit_codes() == [0] and checkpoint().at - since.at < 1_000
+        start([])
+      }
+    }
+
+    close("ann")
+    expect send("ann", "COMMIT") == no_batch
+    expect send("ann", "FREE") == "OK 1\nport 1 1G -"
+  })
+}
+
 // ## Connections
 
 test "requests that are sent together are answered in order, and blank lines are skipped" {

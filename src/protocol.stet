@@ -1,11 +1,15 @@
 // The words of the protocol: how a line becomes a request, and how each reply is written.
 must not panic
 
+import ./batch { Change }
 import ./chassis { Bundle, Port, Refusal }
-import ./commands { Command, Report }
+import ./commands { Report }
+import ./draft { Mistake }
 import ./terms { BundleName, PortNumber, Speed }
 
-pub type Request = change(Command) | list_bundles | list_free_ports
+pub type Request = change(Change) | list_bundles | list_free_ports | begin | commit | abort
+
+pub type Reply = report(Report) | noted(step: Int)
 
 pub type BadRequest = unknown_command | usage(Text) | bad_port | bad_speed | bad_name
 
@@ -30,6 +34,12 @@ pub fn parse(line: [u8]) -> Request {
     ["bundles", ..] => fail BadRequest.usage("BUNDLES")
     ["free"] => :list_free_ports
     ["free", ..] => fail BadRequest.usage("FREE")
+    ["begin"] => :begin
+    ["begin", ..] => fail BadRequest.usage("BEGIN")
+    ["commit"] => :commit
+    ["commit", ..] => fail BadRequest.usage("COMMIT")
+    ["abort"] => :abort
+    ["abort", ..] => fail BadRequest.usage("ABORT")
     else => fail BadRequest.unknown_command
   }
 }
@@ -60,6 +70,8 @@ pub fn report_reply(report: Report) -> Text {
   for bundle in report.bundles { reply.add(bundle_line(bundle)) }
   reply
 }
+
+pub fn noted_reply(step: Int) -> Text { "OK 1\nstep {step}\n" }
 
 fn port_line(number: PortNumber, port: Port) -> Text {
   "port {number} {port.speed.label} {port.bundle else "-"}\n"
@@ -106,8 +118,7 @@ spec fn code_of(refusal: Refusal) -> Str {
 
 pub fn bad_request_reply(problem: BadRequest) -> Text {
   match problem {
-    :unknown_command =>
-      "ERR unknown_command use SPEED, ADD, REMOVE, BUNDLE-SPEED, BUNDLES or FREE\n"
+    :unknown_command => "ERR unknown_command use SPEED, ADD, REMOVE, BUNDLE-SPEED, BUNDLES, FREE, BEGIN, COMMIT or ABORT\n"
     :usage(form) => "ERR usage {form}\n"
     :bad_port => "ERR bad_port a port is a number from 1 to {terms.max_ports}\n"
     :bad_speed => {
@@ -118,6 +129,11 @@ pub fn bad_request_reply(problem: BadRequest) -> Text {
       "ERR bad_name use up to {terms.max_name_size} of [a-z0-9._-], beginning with a letter\n"
     }
   }
+}
+
+pub table mistake_reply(mistake: Mistake) -> Str {
+  :no_batch => "ERR no_batch no batch is open, so send BEGIN first\n"
+  :in_batch => "ERR in_batch a batch is already open\n"
 }
 
 pub const unavailable_reply = "ERR unavailable nothing was changed, so try again later\n"

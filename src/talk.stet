@@ -4,8 +4,9 @@ import net
 import server/listener
 import ./batch { Refused }
 import ./commands { Report }
+import ./draft { Draft, Mistake }
 import ./engine
-import ./protocol { BadRequest, Request }
+import ./protocol { BadRequest, Reply, Request }
 
 const max_line_size = 1_024
 
@@ -19,29 +20,31 @@ pub const options: listener.Options = listener.Options {
 pub fn handle_connection(edit connection: listener.Connection) {
   // **Only what was asked.** A request comes from the whole line that was just read, and the report
   // that's written is that request's.
-  claim before carry_out(request) { last protocol.parse returned parsed and parsed == request }
+  claim before carry_out(_, request) { last protocol.parse returned parsed and parsed == request }
   claim before protocol.parse(text) {
     last listener.Connection.read_line returned line and line == text
   }
 
   claim before protocol.report_reply(report) {
-    last carry_out returned made and identical(made, report)
+    last carry_out returned made and made is :report(shown) and identical(shown, report)
   }
 
   claim never uses engine.execute except [carry_out]
 
+  var pending = Draft.no_batch
   loop {
     connection.mark_idle()  // A shutdown doesn't wait for a connection that is between requests.
     line = connection.read_line(max_line_size)
     if line.trim().is_empty() { continue }
 
-    reply = protocol.report_reply(carry_out(protocol.parse(line))) catch e {
+    reply = reply_text(carry_out(edit pending, protocol.parse(line))) catch e {
       match e {
         // The client may be speaking another protocol, so its later lines mustn't run as commands.
         BadRequest(:unknown_command) => {
           return connection.send(protocol.bad_request_reply(:unknown_command))
         }
         BadRequest(problem) => protocol.bad_request_reply(problem)
+        Mistake(mistake) => protocol.mistake_reply(mistake)
         Refused(refused) => protocol.refusal_reply(refused.reason, refused.step)
         error.Error(failure) => {
           Log.line("can't carry out a request: {failure}")
@@ -58,31 +61,53 @@ pub fn handle_connection(edit connection: listener.Connection) {
   }
 }
 
-fn carry_out(request: Request) -> Report {
+fn carry_out(edit pending: Draft, request: Request) -> Reply {
   // A change goes to the engine once, and its report is the engine's. A listing changes nothing.
-  claim before engine.execute(command) { request == :change(command) and not engine.execute called }
-  claim if succeeds and request is :change(_) {
-    last engine.execute returned report and identical(result, report)
+  claim before engine.execute(command) {
+    request is :change(asked) and asked == command and not engine.execute called
+  }
+
+  claim if succeeds and request is :change(_) and old pending is :no_batch {
+    last engine.execute returned report and result is :report(shown) and identical(shown, report)
   }
 
   // A listing comes whole from one look at the chassis.
   claim engine.current_chassis.calls.size <= 1
   claim if succeeds and request is :list_bundles {
     last engine.current_chassis returned seen
-      and result.bundles == seen.bundles()
-      and result.ports.size == 0
+      and result is :report(shown)
+      and shown.bundles == seen.bundles()
+      and shown.ports.size == 0
   }
 
   claim if succeeds and request is :list_free_ports {
     last engine.current_chassis returned seen
-      and identical(result.ports, seen.free_ports())
-      and result.bundles.size == 0
+      and result is :report(shown)
+      and identical(shown.ports, seen.free_ports())
+      and shown.bundles.size == 0
   }
 
   match request {
-    :change(command) => engine.execute(command)
-    :list_bundles => Report { bundles: engine.current_chassis().bundles() }
-    :list_free_ports => Report { ports: engine.current_chassis().free_ports() }
+    :change(command) if pending is :no_batch => :report(engine.execute(command))
+    :change(command) => :noted(pending.note(:change(command)))
+    :list_bundles => :report(Report { bundles: engine.current_chassis().bundles() })
+    :list_free_ports => :report(Report { ports: engine.current_chassis().free_ports() })
+    :begin => {
+      pending.begin()
+      :report(Report {})
+    }
+    :commit => :report(engine.commit(pending.finish()))
+    :abort => {
+      pending.abort()
+      :report(Report {})
+    }
+  }
+}
+
+fn reply_text(reply: Reply) -> Text {
+  match reply {
+    :report(report) => protocol.report_reply(report)
+    :noted(step) => protocol.noted_reply(step)
   }
 }
 
