@@ -3,12 +3,19 @@ must not panic
 
 import ./batch { Step }
 
-pub type Draft = no_batch | open(List<Step>)
+pub const max_steps = 1_000
 
-pub type Mistake = no_batch | in_batch
+// A script may send a whole batch before it reads a reply, so after a slip none of it may run.
+pub type Draft = no_batch | open(List<Step>) | spoiled
+
+pub type Mistake = no_batch | in_batch | batch_full | spoiled
 
 pub fn Draft.begin(edit self) {
-  if self is not :no_batch { fail Mistake.in_batch }
+  if self is not :no_batch {
+    self = :spoiled
+    fail Mistake.in_batch
+  }
+
   self = :open([])
 }
 
@@ -16,6 +23,11 @@ pub fn Draft.begin(edit self) {
 pub fn Draft.note(edit self, take step: Step) -> Int {
   match edit self {
     :no_batch => fail Mistake.no_batch
+    :spoiled => fail Mistake.spoiled
+    :open(steps) if steps.size >= max_steps => {
+      self = :spoiled
+      fail Mistake.batch_full
+    }
     :open(steps) => {
       steps.push(step)
       steps.size
@@ -23,10 +35,11 @@ pub fn Draft.note(edit self, take step: Step) -> Int {
   }
 }
 
-// Ends the batch, and returns the steps to commit.
+// Ends the batch, even if it's spoiled, and returns the steps to commit.
 pub fn Draft.finish(edit self) -> List<Step> {
   match replace(edit self, :no_batch) {
     :no_batch => fail Mistake.no_batch
+    :spoiled => fail Mistake.spoiled
     :open(steps) => steps
   }
 }

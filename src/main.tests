@@ -437,6 +437,65 @@ test "a batch is thrown away however its connection ends" {
   })
 }
 
+// Sends the lines in one write, and returns the replies' lines without the errors' explanations.
+fn codes(connection: Str, lines: [Str]) -> Text {
+  send(connection, lines.join("\n"))
+    .lines()
+    .map(line => if line.starts_with("ERR ") { line.words().list()[..2].join(" ") } else { line })
+    .join(" / ")
+}
+
+test "a slip keeps the rest of a batch from running, even if it's in BEGIN" {
+  with_server(ports: 3, () => {
+    _ = send("ann", "ADD 3 uplink")
+    expect codes("ann", [
+      "BEGIN", "REMOVE 3 uplink", "SPEED 3 11G", "ADD 3 core", "COMMIT", "BEGIN now",
+      "REMOVE 3 uplink", "ABORT",
+    ])
+      == "OK 0 / OK 1 / step 1 / ERR bad_speed / ERR spoiled / ERR spoiled / "
+        + "ERR usage / ERR spoiled / OK 0"
+    expect send("ann", "BUNDLES") == "OK 1\nbundle uplink 1G 3"
+    expect send("ann", "COMMIT") == no_batch
+  })
+}
+
+test "any mistake spoils a batch, which stays until COMMIT or ABORT" {
+  (line, code) = each(
+    ("BEGIN", "in_batch"),
+    ("BEGIN now", "usage"),
+    ("COMMIT now", "usage"),
+    ("ABORT now", "usage"),
+    ("FREE 1", "usage"),
+    ("ADD 1", "usage"),
+    ("ADD 0 a", "bad_port"),
+    ("ADD 1 2", "bad_name"),
+  )
+  (ending, reply) = each(("COMMIT", "ERR spoiled"), ("ABORT", "OK 0"))
+  with_server(ports: 1, () => {
+    begin("ann", ["SPEED 1 10G"])
+    expect codes("ann", [line, "SPEED 1 5G", line, "FREE", ending, "COMMIT", "FREE"])
+      == "ERR {code} / ERR spoiled / ERR {code} / OK 1 / port 1 1G - / "
+        + "{reply} / ERR no_batch / OK 1 / port 1 1G -"
+  })
+}
+
+test "a blank line doesn't spoil a batch, nor a malformed one before it" {
+  with_server(ports: 1, () => {
+    expect codes("ann", ["COMMIT now", "begin", "", "speed 1 5g", " ", "commit"])
+      == "ERR usage / OK 0 / OK 1 / step 1 / OK 1 / port 1 5G -"
+  })
+}
+
+test "a batch can have 1,000 steps, and one more spoils it" {
+  with_server(ports: 12, () => {
+    expect commit("ann", List.filled(1_000, "SPEED 12 25G")) == "OK 1\nport 12 25G -"
+    begin("ann", List.filled(1_000, "SPEED 12 40G"))
+    expect codes("ann", ["SPEED 12 40G", "SPEED 12 40G", "COMMIT"])
+      == "ERR batch_full / ERR spoiled / ERR spoiled"
+    expect send("ann", "FREE").ends_with("\nport 12 25G -")
+  })
+}
+
 // ## Connections
 
 test "requests that are sent together are answered in order, and blank lines are skipped" {

@@ -11,7 +11,7 @@ pub type Request = change(Change) | list_bundles | list_free_ports | begin | com
 
 pub type Reply = report(Report) | noted(step: Int)
 
-pub type BadRequest = unknown_command | usage(Text) | bad_port | bad_speed | bad_name
+pub type BadRequest = unknown_command | usage(Text) | bad_begin | bad_port | bad_speed | bad_name
 
 // Upper and lower case are the same in every word.
 pub fn parse(line: [u8]) -> Request {
@@ -35,7 +35,7 @@ pub fn parse(line: [u8]) -> Request {
     ["free"] => :list_free_ports
     ["free", ..] => fail BadRequest.usage("FREE")
     ["begin"] => :begin
-    ["begin", ..] => fail BadRequest.usage("BEGIN")
+    ["begin", ..] => fail BadRequest.bad_begin
     ["commit"] => :commit
     ["commit", ..] => fail BadRequest.usage("COMMIT")
     ["abort"] => :abort
@@ -120,6 +120,7 @@ pub fn bad_request_reply(problem: BadRequest) -> Text {
   match problem {
     :unknown_command => "ERR unknown_command use SPEED, ADD, REMOVE, BUNDLE-SPEED, BUNDLES, FREE, BEGIN, COMMIT or ABORT\n"
     :usage(form) => "ERR usage {form}\n"
+    :bad_begin => "ERR usage BEGIN\n"
     :bad_port => "ERR bad_port a port is a number from 1 to {terms.max_ports}\n"
     :bad_speed => {
       labels = Speed.all.map(speed => speed.label).join(" ")
@@ -131,9 +132,13 @@ pub fn bad_request_reply(problem: BadRequest) -> Text {
   }
 }
 
-pub table mistake_reply(mistake: Mistake) -> Str {
-  :no_batch => "ERR no_batch no batch is open, so send BEGIN first\n"
-  :in_batch => "ERR in_batch a batch is already open\n"
+pub fn mistake_reply(mistake: Mistake) -> Text {
+  match mistake {
+    :no_batch => "ERR no_batch no batch is open, so send BEGIN first\n"
+    :in_batch => "ERR in_batch a batch was already open, and is now spoiled\n"
+    :batch_full => "ERR batch_full a batch has at most {draft.max_steps} steps\n"
+    :spoiled => "ERR spoiled the batch had a mistake, so none of it is run\n"
+  }
 }
 
 pub const unavailable_reply = "ERR unavailable nothing was changed, so try again later\n"

@@ -37,7 +37,7 @@ pub fn handle_connection(edit connection: listener.Connection) {
     line = connection.read_line(max_line_size)
     if line.trim().is_empty() { continue }
 
-    reply = reply_text(carry_out(edit pending, protocol.parse(line))) catch e {
+    reply = reply_text(answer(edit pending, line)) catch e {
       match e {
         // The client may be speaking another protocol, so its later lines mustn't run as commands.
         BadRequest(:unknown_command) => {
@@ -59,6 +59,16 @@ pub fn handle_connection(edit connection: listener.Connection) {
     connection.send(reply)
     connection.flush()  // Otherwise this reply would wait while the next request is being saved.
   }
+}
+
+fn answer(edit pending: Draft, line: [u8]) -> Reply {
+  request = protocol.parse(line) catch problem {
+    // The lines after a malformed BEGIN were meant as steps, so they mustn't run singly.
+    if pending is not :no_batch or problem is :bad_begin { pending = :spoiled }
+    fail problem
+  }
+
+  carry_out(edit pending, request)
 }
 
 fn carry_out(edit pending: Draft, request: Request) -> Reply {
