@@ -467,6 +467,7 @@ test "any mistake spoils a batch, which stays until COMMIT or ABORT" {
     ("ABORT now", "usage"),
     ("FREE 1", "usage"),
     ("ADD 1", "usage"),
+    ("EXPECT bundle a 1G", "usage"),
     ("ADD 0 a", "bad_port"),
     ("ADD 1 2", "bad_name"),
   )
@@ -493,6 +494,35 @@ test "a batch can have 1,000 steps, and one more spoils it" {
     expect codes("ann", ["SPEED 12 40G", "SPEED 12 40G", "COMMIT"])
       == "ERR batch_full / ERR spoiled / ERR spoiled"
     expect send("ann", "FREE").ends_with("\nport 12 25G -")
+  })
+}
+
+test "EXPECT looks at what the earlier steps left, and adds no line" {
+  with_server(ports: 96, () => {
+    expect commit("ann", [
+      "EXPECT bundle lab -",
+      "ADD 11 lab",
+      "EXPECT port 11 1G lab",
+      "EXPECT port 12 1G -",
+    ]) == "OK 2\nport 11 1G lab\nbundle lab 1G 11"
+    expect commit("ann", ["SPEED 12 5G", "EXPECT port 12 1G -"])
+      == "ERR not_as_expected step 2: found port 12 5G -"
+    expect commit("ann", ["EXPECT port 97 1G -"])
+      == "ERR no_such_port step 1: the chassis has no port 97"
+    expect commit("ann", ["EXPECT bundle lab 1G 11 97"])
+      == "ERR not_as_expected step 1: found bundle lab 1G 11"
+    expect commit("ann", ["EXPECT bundle edge 1G 11"])
+      == "ERR not_as_expected step 1: found bundle edge -"
+    expect commit("ann", ["EXPECT port 12 1G -"]) == "OK 0"
+  })
+}
+
+test "EXPECT counts as a step, and needs a batch that isn't spoiled" {
+  line = "EXPECT port 1 1G -"
+  with_server(ports: 1, () => {
+    expect codes("ann", [line, "EXPECT port 1"]) == "ERR no_batch / ERR usage"
+    begin("ann", List.filled(1_000, line))
+    expect codes("ann", [line, line]) == "ERR batch_full / ERR spoiled"
   })
 }
 

@@ -1,13 +1,20 @@
 // The words of the protocol: how a line becomes a request, and how each reply is written.
 must not panic
 
-import ./batch { Change }
+import ./batch { Change, Expectation }
 import ./chassis { Bundle, Port, Refusal }
 import ./commands { Report }
 import ./draft { Mistake }
 import ./terms { BundleName, PortNumber, Speed }
 
-pub type Request = change(Change) | list_bundles | list_free_ports | begin | commit | abort
+pub type Request =
+  | change(Change)
+  | list_bundles
+  | list_free_ports
+  | begin
+  | expectation(Expectation)
+  | commit
+  | abort
 
 pub type Reply = report(Report) | noted(step: Int)
 
@@ -19,7 +26,8 @@ pub fn parse(line: [u8]) -> Request {
   claim if succeeds { result is not :change(:grow_to(_) | :shrink_to(_)) }
 
   text = line.utf8_lossy().lower_ascii()
-  match text.words().list() {
+  words = text.words().list()
+  match words {
     ["speed", port, speed] => :change(:set_speed(parse_port(port), parse_speed(speed)))
     ["speed", ..] => fail BadRequest.usage("SPEED port speed")
     ["add", port, bundle] => :change(:add(parse_port(port), parse_name(bundle)))
@@ -36,12 +44,48 @@ pub fn parse(line: [u8]) -> Request {
     ["free", ..] => fail BadRequest.usage("FREE")
     ["begin"] => :begin
     ["begin", ..] => fail BadRequest.bad_begin
+    ["expect", ..] => :expectation(parse_expectation(words[1..]))
     ["commit"] => :commit
     ["commit", ..] => fail BadRequest.usage("COMMIT")
     ["abort"] => :abort
     ["abort", ..] => fail BadRequest.usage("ABORT")
     else => fail BadRequest.unknown_command
   }
+}
+
+const expect_form = "EXPECT port NUMBER SPEED BUNDLE, or EXPECT bundle NAME SPEED PORT..."
+
+const members_form =
+  "EXPECT bundle NAME -, or NAME SPEED and 1 to {chassis.max_members} different ports"
+
+// Reads a port's or a bundle's line, as a reply has it.
+fn parse_expectation(words: [Str]) -> Expectation {
+  match words {
+    ["port", port, speed, "-"] => :port(parse_port(port), Port { speed: parse_speed(speed) })
+    ["port", port, speed, bundle] => {
+      :port(parse_port(port), Port { speed: parse_speed(speed), bundle: parse_name(bundle) })
+    }
+    ["bundle", name, "-"] => :bundle(Bundle { name: parse_name(name), speed: none, members: [] })
+    ["bundle", name, speed, ..] => :bundle(parse_bundle(name, speed, words[3..]))
+    else => fail BadRequest.usage(expect_form)
+  }
+}
+
+fn parse_bundle(name: Str, speed: Str, ports: [Str]) -> Bundle {
+  // A number in the speed's place is a member.
+  has_speed = speed != "-" and not speed.bytes.all(c => c.is_digit())
+  if not (has_speed and 1 <= ports.size <= chassis.max_members) {
+    fail BadRequest.usage(members_form)
+  }
+
+  bundle = Bundle {
+    name: parse_name(name),
+    speed: parse_speed(speed),
+    members: ports.map(port => parse_port(port)).sorted(),
+  }
+
+  if Set.of(bundle.members).size < ports.size { fail BadRequest.usage(members_form) }
+  bundle
 }
 
 fn parse_port(word: Str) -> PortNumber {
@@ -118,7 +162,7 @@ spec fn code_of(refusal: Refusal) -> Str {
 
 pub fn bad_request_reply(problem: BadRequest) -> Text {
   match problem {
-    :unknown_command => "ERR unknown_command use SPEED, ADD, REMOVE, BUNDLE-SPEED, BUNDLES, FREE, BEGIN, COMMIT or ABORT\n"
+    :unknown_command => "ERR unknown_command use SPEED, ADD, REMOVE, BUNDLE-SPEED, BUNDLES, FREE, BEGIN, EXPECT, COMMIT or ABORT\n"
     :usage(form) => "ERR usage {form}\n"
     :bad_begin => "ERR usage BEGIN\n"
     :bad_port => "ERR bad_port a port is a number from 1 to {terms.max_ports}\n"

@@ -127,3 +127,62 @@ test "a refused step gets its usual error, with its number before the explanatio
     expect refusal_reply(refusal, step) == "ERR {code} step {step}: {explanation}"
   }
 }
+
+// ## EXPECT
+
+test "a port's line can be expected as a reply printed it" (number: PortNumber, port: Port) {
+  expect parse("EXPECT {port_line(number, port)}") == :expectation(:port(number, port))
+}
+
+test "a bundle's line can be expected with its members in any order" (
+  name: BundleName,
+  speed: Speed,
+  ports: Set<PortNumber>,
+) {
+  members = copy ports.keys().first_items(8)
+  bundle = Bundle { name, speed: if members.is_empty() { none } else { speed }, members }
+  expect parse("EXPECT {bundle_line(bundle)}")
+    == :expectation(:bundle(Bundle { ..bundle, members: members.sorted() }))
+}
+
+expect parse("Expect BUNDLE Lab 10g 10 9 8 7 6 5 4 3") is :expectation(:bundle(bundle))
+  and bundle == Bundle { name: "lab", speed: :gbit_10, members: [3, 4, 5, 6, 7, 8, 9, 10] }
+
+test "an EXPECT that isn't a whole port or bundle line is told its form" {
+  rest = each(
+    "",
+    "speed 1 1G",
+    "port",
+    "port 1 1G",
+    "port 1 1G - -",
+    "bundle",
+    "bundle lab",
+    "bundle lab 1G",
+    "bundle lab - 4",
+    "bundle lab 4",
+    "bundle lab 4 5",
+    "bundle lab 1G 4 5 4",
+    "bundle lab 1G 4 04",
+    "bundle lab 1G 1 2 3 4 5 6 7 8 9",
+  )
+  expect parse("EXPECT {rest}") fails BadRequest(:usage(_))
+}
+
+expect parse("EXPECT port 4097 1G -") fails BadRequest.bad_port
+expect parse("EXPECT port 1 - -") fails BadRequest.bad_speed
+expect parse("EXPECT port 1 1G 2") fails BadRequest.bad_name
+expect parse("EXPECT bundle - -") fails BadRequest.bad_name
+expect parse("EXPECT bundle 2 1G 1") fails BadRequest.bad_name
+expect parse("EXPECT bundle lab 3G 1") fails BadRequest.bad_speed
+expect parse("EXPECT bundle lab 1G 1 0") fails BadRequest.bad_port
+
+test "a failed EXPECT gives the line that was found" (
+  number: PortNumber,
+  port: Port,
+  bundle: Bundle,
+) {
+  expect refusal_reply(:unexpected_port(number, port), 2)
+    == "ERR not_as_expected step 2: found " + port_line(number, port)
+  expect refusal_reply(:unexpected_bundle(bundle), 2)
+    == "ERR not_as_expected step 2: found " + bundle_line(bundle)
+}

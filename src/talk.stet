@@ -106,6 +106,7 @@ fn carry_out(edit pending: Draft, request: Request) -> Reply {
       pending.begin()
       :report(Report {})
     }
+    :expectation(expected) => :noted(pending.note(:expectation(expected)))
     :commit => :report(engine.commit(pending.finish()))
     :abort => {
       pending.abort()
