@@ -32,6 +32,8 @@ pub fn run(edit state: Chassis, steps: [Step]) -> Report {
   }
 }
 
+pub fn dry_run(take state: Chassis, steps: [Step]) -> Report { run(edit state, steps) }
+
 fn take_step(edit state: Chassis, step: Step) -> Report {
   match step {
     :change(command) => commands.apply(edit state, command)

@@ -35,14 +35,16 @@ pub fn Draft.note(edit self, take step: Step) -> Int {
   }
 }
 
-// Ends the batch, even if it's spoiled, and returns the steps to commit.
-pub fn Draft.finish(edit self) -> List<Step> {
-  match replace(edit self, :no_batch) {
+pub fn Draft.steps(self) -> List<Step> {
+  match self {
     :no_batch => fail Mistake.no_batch
     :spoiled => fail Mistake.spoiled
     :open(steps) => steps
   }
 }
+
+// Ends the batch, even if it's spoiled, and returns the steps to commit.
+pub fn Draft.finish(edit self) -> List<Step> { replace(edit self, :no_batch).steps() }
 
 pub fn Draft.abort(edit self) {
   if self is :no_batch { fail Mistake.no_batch }

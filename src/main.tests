@@ -407,7 +407,7 @@ test "ABORT throws a batch away, and changes are then made singly again" {
 test "a batch belongs to its connection, and reserves nothing" {
   with_server(ports: 1, () => {
     begin("ann", ["ADD 1 core"])
-    expect send("bo", each("COMMIT", "ABORT")) == no_batch
+    expect send("bo", each("CHECK", "COMMIT", "ABORT")) == no_batch
     expect send("bo", "ADD 1 edge") == "OK 2\nport 1 1G edge\nbundle edge 1G 1"
     expect send("ann", "COMMIT") == "ERR bundled step 1: port 1 is in edge"
   })
@@ -465,6 +465,7 @@ test "any mistake spoils a batch, which stays until COMMIT or ABORT" {
     ("BEGIN now", "usage"),
     ("COMMIT now", "usage"),
     ("ABORT now", "usage"),
+    ("CHECK now", "usage"),
     ("FREE 1", "usage"),
     ("ADD 1", "usage"),
     ("EXPECT bundle a 1G", "usage"),
@@ -474,8 +475,8 @@ test "any mistake spoils a batch, which stays until COMMIT or ABORT" {
   (ending, reply) = each(("COMMIT", "ERR spoiled"), ("ABORT", "OK 0"))
   with_server(ports: 1, () => {
     begin("ann", ["SPEED 1 10G"])
-    expect codes("ann", [line, "SPEED 1 5G", line, "FREE", ending, "COMMIT", "FREE"])
-      == "ERR {code} / ERR spoiled / ERR {code} / OK 1 / port 1 1G - / "
+    expect codes("ann", [line, "SPEED 1 5G", "CHECK", line, "FREE", ending, "COMMIT", "FREE"])
+      == "ERR {code} / ERR spoiled / ERR spoiled / ERR {code} / OK 1 / port 1 1G - / "
         + "{reply} / ERR no_batch / OK 1 / port 1 1G -"
   })
 }
@@ -523,6 +524,55 @@ test "EXPECT counts as a step, and needs a batch that isn't spoiled" {
     expect codes("ann", [line, "EXPECT port 1"]) == "ERR no_batch / ERR usage"
     begin("ann", List.filled(1_000, line))
     expect codes("ann", [line, line]) == "ERR batch_full / ERR spoiled"
+  })
+}
+
+test "CHECK tries the batch on the chassis as it is now, and promises nothing" {
+  with_core_and_uplink(() => {
+    begin("ann", ["EXPECT bundle core 10G 40 2", "BUNDLE-SPEED core 25G"])
+    expect send("ann", "CHECK") == "OK 3\nport 2 25G core\nport 40 25G core\nbundle core 25G 2 40"
+    expect send("bo", "REMOVE 2 core") == "OK 2\nport 2 10G -\nbundle core 10G 40"
+    expect send("ann", "COMMIT") == "ERR not_as_expected step 1: found bundle core 10G 40"
+  })
+}
+
+test "a CHECK leaves the batch open, even if it's refused" {
+  with_server(ports: 1, () => {
+    begin("ann", ["REMOVE 1 core"])
+    expect send("ann", "CHECK") == "ERR not_a_member step 1: port 1 isn't in core"
+    _ = send("bo", "ADD 1 core")
+    expect send("ann", "SPEED 1 5G") == "OK 1\nstep 2"
+    for request in ["CHECK", "CHECK", "COMMIT"] {
+      expect send("ann", request) == "OK 2\nport 1 5G -\nbundle core -"
+    }
+  })
+}
+
+test "a kill keeps the batches that were committed, and none that was dropped or only checked" {
+  with_core_and_uplink(() => {
+    for number in 3..=9 { _ = send("ann", "ADD {number} uplink") }
+    _ = commit("ann", ["REMOVE 2 core", "REMOVE 1 uplink", "ADD 10 uplink", "ADD 11 lab"])
+    _ = commit("ann", ["SPEED 12 25G"])
+    _ = commit("ann", ["SPEED 12 5G", "EXPECT port 12 1G -"])
+    begin("bo", ["REMOVE 11 lab"])
+    close("bo")
+    begin("ann", ["REMOVE 40 core"])
+    expect send("ann", "CHECK") == "OK 2\nport 40 10G -\nbundle core -"
+
+    stop(each(Stop.all))
+    start([])
+    expect send("after", "BUNDLES")
+      == "OK 3\nbundle core 10G 40\nbundle lab 1G 11\nbundle uplink 1G 3 4 5 6 7 8 9 10"
+    free = send("after", "FREE")
+    expect free.starts_with("OK 86\n") and free.contains("\nport 12 25G -\n")
+  })
+}
+
+test "an unknown command is told every command" {
+  with_server(ports: 1, () => {
+    expect send("ann", "HELLO")
+      == "ERR unknown_command use SPEED, ADD, REMOVE, BUNDLE-SPEED, BUNDLES, FREE, "
+        + "BEGIN, EXPECT, CHECK, COMMIT or ABORT"
   })
 }
 

@@ -13,6 +13,7 @@ pub type Request =
   | list_free_ports
   | begin
   | expectation(Expectation)
+  | check
   | commit
   | abort
 
@@ -45,6 +46,8 @@ pub fn parse(line: [u8]) -> Request {
     ["begin"] => :begin
     ["begin", ..] => fail BadRequest.bad_begin
     ["expect", ..] => :expectation(parse_expectation(words[1..]))
+    ["check"] => :check
+    ["check", ..] => fail BadRequest.usage("CHECK")
     ["commit"] => :commit
     ["commit", ..] => fail BadRequest.usage("COMMIT")
     ["abort"] => :abort
@@ -162,7 +165,7 @@ spec fn code_of(refusal: Refusal) -> Str {
 
 pub fn bad_request_reply(problem: BadRequest) -> Text {
   match problem {
-    :unknown_command => "ERR unknown_command use SPEED, ADD, REMOVE, BUNDLE-SPEED, BUNDLES, FREE, BEGIN, EXPECT, COMMIT or ABORT\n"
+    :unknown_command => "ERR unknown_command use SPEED, ADD, REMOVE, BUNDLE-SPEED, BUNDLES, FREE, BEGIN, EXPECT, CHECK, COMMIT or ABORT\n"
     :usage(form) => "ERR usage {form}\n"
     :bad_begin => "ERR usage BEGIN\n"
     :bad_port => "ERR bad_port a port is a number from 1 to {terms.max_ports}\n"

@@ -107,6 +107,10 @@ fn carry_out(edit pending: Draft, request: Request) -> Reply {
       :report(Report {})
     }
     :expectation(expected) => :noted(pending.note(:expectation(expected)))
+    :check => {
+      steps = pending.steps()
+      :report(batch.dry_run(engine.current_chassis(), steps))
+    }
     :commit => :report(engine.commit(pending.finish()))
     :abort => {
       pending.abort()
