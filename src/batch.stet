@@ -16,8 +16,18 @@ pub type Step = change(Change) | expectation(Expectation)
 // Steps count from 1. A change that was sent by itself has no step.
 pub data Refused { reason: Refusal, step: Int? = none }
 
-// The engine doesn't undo a refused command, so the steps are tried on a copy.
+// The engine doesn't undo a refused command, so the chassis is only replaced once every step has
+// passed.
 pub fn run(edit state: Chassis, steps: [Step]) -> Report {
+  (after, report) = try_out(state, steps)
+  state = after
+  report
+}
+
+pub fn dry_run(state: Chassis, steps: [Step]) -> Report { try_out(state, steps).1 }
+
+// Runs the steps on a copy of the chassis, and returns that with the report.
+fn try_out(state: Chassis, steps: [Step]) -> (Chassis, Report) {
   var trial = copy state, shown_ports = Set<PortNumber>(), shown_bundles = Set<BundleName>()
   for at, step in steps {
     shown = take_step(edit trial, step) catch reason { fail Refused { reason, step: at + 1 } }
@@ -25,14 +35,13 @@ pub fn run(edit state: Chassis, steps: [Step]) -> Report {
     for bundle in shown.bundles { shown_bundles.add(bundle.name) }
   }
 
-  state = trial
-  Report {
-    ports: state.ports.filter((number, _) => shown_ports.has(number)),
-    bundles: shown_bundles.keys().sorted().map(name => state.bundle(name)),
+  report = Report {
+    ports: trial.ports.filter((number, _) => shown_ports.has(number)),
+    bundles: shown_bundles.keys().sorted().map(name => trial.bundle(name)),
   }
-}
 
-pub fn dry_run(take state: Chassis, steps: [Step]) -> Report { run(edit state, steps) }
+  (trial, report)
+}
 
 fn take_step(edit state: Chassis, step: Step) -> Report {
   match step {

@@ -1,8 +1,9 @@
 // Handles one connection: it reads each line, asks the engine, and sends the reply.
+import cores
 import error
 import net
 import server/listener
-import ./batch { Refused }
+import ./batch { Refused, Step }
 import ./commands { Report }
 import ./draft { Draft, Mistake }
 import ./engine
@@ -14,7 +15,7 @@ pub const options: listener.Options = listener.Options {
   idle_timeout: 10m,  // An engineer may be typing the requests by hand.
   shutdown_timeout: 4s,
   files_per_connection: 0,
-  memory_per_connection: 640 << 10,  // A listing of the largest chassis takes about 600 KB.
+  memory_per_connection: 1 << 20,  // for the largest batch, and a listing or a CHECK beside it
 }
 
 pub fn handle_connection(edit connection: listener.Connection) {
@@ -107,16 +108,20 @@ fn carry_out(edit pending: Draft, request: Request) -> Reply {
       :report(Report {})
     }
     :expectation(expected) => :noted(pending.note(:expectation(expected)))
-    :check => {
-      steps = pending.steps()
-      :report(batch.dry_run(engine.current_chassis(), steps))
-    }
+    :check => :report(check(pending.steps()))
     :commit => :report(engine.commit(pending.finish()))
     :abort => {
       pending.abort()
       :report(Report {})
     }
   }
+}
+
+// The largest batch takes some 60 ms, so it's tried on another thread, where it holds nobody up.
+fn check(steps: [Step]) -> Report {
+  state = engine.current_chassis()
+  cores.compute(() => batch.dry_run(state, steps))
+    else fail error.unavailable("CHECK was cut short")
 }
 
 fn reply_text(reply: Reply) -> Text {

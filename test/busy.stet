@@ -1,5 +1,5 @@
 // Fills the built server with clients, and checks what the next one is told. A simulated server has
-// room for some 49,000, so this one is started with few file descriptors instead.
+// room for many thousands, so this one is started with few file descriptors instead.
 import exec
 import net
 import settings
