@@ -5,7 +5,7 @@ import server/scenarios {
   checkpoint, close, kill, power_loss, run_command, send_sigterm, set_disk_fault, start,
   start_build, wait, write_bytes,
 }
-import ./model { Model, Step }
+import ./model { Line, Model, Session, Step }
 
 with scenarios
 
@@ -725,6 +725,61 @@ test "each start gets the ports that it asks for, unless one in use would be dro
       expect port_count_lines(since) == if plain.last_port == saved { [] } else { [change] }
     }
 
+    expect_model_replies("after", edit plain, [])
+  })
+}
+
+fn expect_session_replies(
+  connection: Str,
+  edit plain: Model,
+  edit session: Session,
+  lines: [Line],
+) {
+  expected = lines.map(line => plain.reply_in(edit session, line))
+  expect send(connection, lines.map(line => line.text()).join("\n")) == expected.join("\n")
+}
+
+test "two clients who take turns get the model's replies, in batches and out of them" (
+  turns: List<(Bool, Line)>,
+) {
+  var plain = Model {}, sessions = [Session {}, Session {}]
+  with_server(model.port_count, () => {
+    expect_model_replies("setup", edit plain, model.filling_steps(7))
+    opening: List<(Bool, Line)> = [(false, :begin)]
+    closing: List<(Bool, Line)> = [(false, :commit), (true, :commit)]
+    for (is_second, line) in opening + turns + closing {
+      client = if is_second { 1 } else { 0 }
+      expect_session_replies("client-{client}", edit plain, edit sessions[client], [line])
+    }
+
+    expect_model_replies("after", edit plain, [])
+  })
+}
+
+// Few long batches would be accepted by chance, so the steps that would be refused are left out.
+test "a long batch does what its changes would singly, or nothing if one more step is refused" (
+  filled: model.Number,
+  candidates: [Step; 24],
+  last: Line,
+  how: Stop,
+) {
+  var plain = Model {}, session = Session {}, steps = List<Line>()
+  with_server(model.port_count, () => {
+    expect_model_replies("setup", edit plain, model.filling_steps(filled))
+    for step in candidates.map(candidate => Line.request(candidate)) {
+      if step.is_step() and plain.outcome_of(steps + [step]).1.starts_with("OK") {
+        steps.push(step)
+      }
+    }
+
+    after = plain.outcome_of(steps).0
+    steps.append(model.Name.all.map(name => after.true_expectation(name)))
+    script = [Line.begin] + steps + [Line.check, last, Line.check, Line.commit]
+    expect_session_replies("ann", edit plain, edit session, script)
+    expect_model_replies("bo", edit plain, [])
+
+    stop(how)
+    start([])
     expect_model_replies("after", edit plain, [])
   })
 }

@@ -137,3 +137,128 @@ fn Model.bundle_line(self, name: Name) -> Text {
 }
 
 fn ok(lines: [Text]) -> Text { "OK {lines.size}" + lines.map(line => "\n{line}").join("") }
+
+// ## Batches
+
+pub type Line =
+  | request(Step)
+  | expect_port(Number, Rate, Name?)
+  | expect_bundle(Name, Rate, Set<Number>)
+  | begin
+  | check
+  | commit
+  | abort
+  | malformed_begin
+  | malformed
+
+pub fn Line.text(self) -> Text {
+  match self {
+    :request(step) => step.line()
+    :expect_port(number, rate, name) => "EXPECT port {number} {rate.label} {name?.name else "-"}"
+    :expect_bundle(name, rate, members) => {
+      "EXPECT {group_line(name, rate, members.keys().first_items(8))}"
+    }
+    :begin => "BEGIN"
+    :check => "CHECK"
+    :commit => "COMMIT"
+    :abort => "ABORT"
+    :malformed_begin => "BEGIN now"
+    :malformed => "COMMIT now"
+  }
+}
+
+pub fn Line.is_step(self) -> Bool {
+  self is :expect_port(_, _, _) | :expect_bundle(_, _, _)
+    or (self is :request(step) and step is not :bundles | :free)
+}
+
+fn group_line(name: Name, rate: Rate, members: [Number]) -> Text {
+  if members.is_empty() { return "bundle {name.name} -" }
+  "bundle {name.name} {rate.label} {members.map(number => "{number}").join(" ")}"
+}
+
+// What one connection has open. No test gives the model as many as 1,000 steps.
+pub data Session { is_open: Bool = false, is_spoiled: Bool = false, steps: List<Line> = [] }
+
+// Takes a line from the session's connection, and returns the reply that the server should give.
+pub fn Model.reply_in(edit self, edit session: Session, line: Line) -> Text {
+  was = copy session
+  if line is :request(step) and not (was.is_open and line.is_step()) { return @reply_to(step) }
+  if line is :malformed_begin or (line is :malformed | :begin and was.is_open) {
+    session = Session { is_open: true, is_spoiled: true }
+  }
+
+  if line is :malformed_begin { return "ERR usage BEGIN" }
+  if line is :malformed { return "ERR usage COMMIT" }
+  if line is :begin {
+    session.is_open = true
+    return if was.is_open {
+      "ERR in_batch a batch was already open, and is now spoiled"
+    } else {
+      "OK 0"
+    }
+  }
+
+  if not was.is_open { return "ERR no_batch no batch is open, so send BEGIN first" }
+  if line is :commit | :abort { session = Session {} }
+  if line is :abort { return "OK 0" }
+  if was.is_spoiled {
+    return "ERR spoiled the batch had a mistake, so none of it is run"
+  }
+
+  if line.is_step() {
+    session.steps.push(line)
+    return "OK 1\nstep {session.steps.size}"
+  }
+
+  (after, reply) = @outcome_of(was.steps)
+  if line is :commit { self = after }
+  reply
+}
+
+// Sends the steps singly to a copy of the model, and returns what a COMMIT should leave and reply.
+pub fn Model.outcome_of(self, steps: [Line]) -> (Model, Text) {
+  var after = copy self, shown = List<Text>()
+  for at, step in steps {
+    reply = after.reply_to_step(step)
+    if reply.strip_prefix("ERR ") is some(refusal) {
+      (code, explanation) = refusal.cut(' ')
+      return (self, "ERR {code} step {at + 1}: {explanation else panic("there's no explanation")}")
+    }
+
+    shown.push(reply)
+  }
+
+  replies = shown.join("\n")
+  ports = List
+    .filled_by(@last_port, at => Number(at + 1))
+    .filter(number => replies.contains("\nport {number} "))
+    .map(number => after.port_line(number))
+  bundles = Name.all
+    .filter(name => replies.contains("\nbundle {name.name} "))
+    .map(name => after.bundle_line(name))
+  (after, ok(ports + bundles.sorted()))
+}
+
+fn Model.reply_to_step(edit self, line: Line) -> Text {
+  (expected, found) = match line {
+    :request(step) => return @reply_to(step)
+    :expect_port(number, _, _) if number > @last_port => {
+      return "ERR no_such_port the chassis has no port {number}"
+    }
+    :expect_port(number, _, _) => (line.text(), @port_line(number))
+    :expect_bundle(name, rate, members) => {
+      sorted = members.keys().first_items(8).sorted()
+      ("EXPECT {group_line(name, rate, sorted)}", @bundle_line(name))
+    }
+    else => panic("that isn't a step")
+  }
+
+  if expected == "EXPECT {found}" { "OK 0" } else { "ERR not_as_expected found {found}" }
+}
+
+// Returns an EXPECT that's true of the bundle as it stands, with its members backward.
+pub fn Model.true_expectation(self, name: Name) -> Line {
+  group = @groups.get(name) else return :expect_bundle(name, :slow, Set())
+  :expect_bundle(name, group.rate, Set.of(group.members.reversed()))
+}
