@@ -1,5 +1,6 @@
 // These tests run the real main on a simulated network, disk and clock.
 import concurrency_check { Call, Timing }
+import sim
 import tasks
 import server/scenarios {
   checkpoint, close, kill, power_loss, run_command, send_sigterm, set_disk_fault, start,
@@ -824,6 +825,93 @@ test "the replies to clients who act at once are those of some serial order" {
   })
 }
 
+// An exchange is some lines that a connection sends. Only the last may read or change the chassis,
+// so it's the one whose reply and timing are recorded.
+type Exchanges = List<Call<List<Line>, Text>>
+
+fn as_batch(steps: [Step], ending: Line) -> List<Line> {
+  [Line.begin] + steps.map(step => Line.request(step)) + [ending]
+}
+
+// Sends all but the last line, and returns that one.
+fn prepare(connection: Str, exchange: [Line]) -> Text {
+  texts = exchange.map(line => line.text())
+  if texts.size > 1 { _ = send(connection, texts[..texts.size - 1].join("\n")) }
+  texts[texts.size - 1]
+}
+
+// Adds a last look at the chassis, and says whether the model gives every reply in some order.
+fn are_explained(first: Model, take histories: List<Exchanges>) -> Bool {
+  for step in [Step.bundles, Step.free] {
+    exchange = [Line.request(step)] + List<Line>()
+    histories.push([
+      concurrency_check.call(exchange, Timing {}, _ => send("operator", step.line())),
+    ])
+  }
+
+  concurrency_check.find_violation(
+    first,
+    concurrency_check.merge(histories),
+    (edit plain, call) => {
+      var session = Session {}, reply = ""
+      for line in call.request { reply = plain.reply_in(edit session, line) }
+      call.result == reply
+    },
+  ) is none
+}
+
+// Picks a single request, or a batch that would be seen in a bad state if it were split.
+fn contested_exchange() -> List<Line> {
+  number: model.Number = 7 + Sim.below(2)
+  ending = sim.one_of([Line.commit, Line.commit, Line.check])
+  to_core: List<Step> = [:remove(number, :uplink), :speed(number, :fast), :add(number, :core)]
+  to_uplink: List<Step> = [:remove(number, :core), :speed(number, :slow), :add(number, :uplink)]
+  swap: List<Step> = [:remove(7, :uplink), :add(8, :uplink)]
+  if Sim.below(3) == 0 { return [:request(model.contested_step())] }
+
+  var exchange = as_batch(sim.one_of([to_core, to_uplink, swap]), ending)
+  if Sim.below(3) == 0 { exchange.insert(1, :expect_port(9, :slow, none)) }
+  exchange
+}
+
+test "batches that are committed at once take their turns, and nobody sees one half done" {
+  with_server(model.port_count, () => {
+    first = nearly_fill_uplink()
+    histories = simulate(only: [], () => {
+      tasks.map_index(4, i => {
+        var history: Exchanges = []
+        for turn in 0..3 {
+          (connection, exchange) = ("client-{i}-{turn}", contested_exchange())
+          last = prepare(connection, exchange)
+          timing = Timing { gaps: [0s, 0s, 1ms, 150ms] }
+          history.push(concurrency_check.call(exchange, timing, _ => send(connection, last)))
+        }
+
+        history
+      })
+    })
+
+    expect are_explained(first, histories)
+  })
+}
+
+test "of three clients who expect the same thing and then change it, one succeeds" {
+  with_server(ports: 3, () => {
+    for number in 1..=3 {
+      begin("client-{number}", ["EXPECT bundle lab -", "ADD {number} lab"])
+    }
+
+    replies = simulate(only: [], () => {
+      tasks.map([1, 2, 3], number => send("client-{number}", "COMMIT"))
+    })
+
+    winner = 1 + (replies.find_where(reply => reply.starts_with("OK")) else panic("nobody won"))
+    lost = "ERR not_as_expected step 1: found bundle lab 1G {winner}"
+    expect replies.count(reply => reply == lost) == 2
+    expect send("ann", "BUNDLES") == "OK 1\nbundle lab 1G {winner}"
+  })
+}
+
 // ## Faults
 
 test "a change that the disk has no room for isn't made, and listings go on" {
@@ -915,6 +1003,75 @@ test "whatever fails, a change is made whole or not at all, and a confirmed one 
     start([])
     histories.push(run_client("operator", [Step.bundles, Step.free]))
     expect first_unexplained(first, histories) is none
+  })
+}
+
+test "a batch that the disk has no room for is over and changes nothing, but can be checked" {
+  with_server(ports: 2, () => {
+    begin("ann", ["SPEED 1 10G", "SPEED 2 10G"])
+    set_disk_fault(:full)
+    expect send("ann", "CHECK") == "OK 2\nport 1 10G -\nport 2 10G -"
+    expect send("ann", "COMMIT") == "ERR unavailable nothing was changed, so try again later"
+    expect send("ann", "COMMIT") == no_batch
+    expect send("ann", "FREE") == "OK 2\nport 1 1G -\nport 2 1G -"
+  })
+}
+
+test "a batch that fails to sync is reported as in doubt, and later lines aren't run" {
+  with_server(ports: 2, () => {
+    begin("ann", ["SPEED 1 10G", "SPEED 2 10G"])
+    set_disk_fault(:error)
+    reply = write_bytes("ann", "COMMIT\nADD 2 uplink\n", 1m)
+    expect reply.bytes() == "ERR unconfirmed the change may or may not have been made\n"
+    expect reply.is_closed()
+
+    set_disk_fault(:ok)
+    start([])
+    expect send("bo", "FREE") is "OK 2\nport 1 1G -\nport 2 1G -"
+      | "OK 2\nport 1 10G -\nport 2 10G -"
+  })
+}
+
+// Like run_client_through_faults, but for exchanges.
+fn exchange_through_faults(name: Str, exchanges: [List<Line>]) -> Exchanges {
+  var history: Exchanges = []
+  for at, exchange in exchanges {
+    last = prepare("{name}-{at}", exchange)
+    call = concurrency_check.call_or_unknown(exchange, Timing {}, _ => {
+      reply = send("{name}-{at}", last)
+      if reply.is_empty() or reply.starts_with("ERR unconfirmed ") { none } else { reply }
+    })
+
+    // A batch is lost with its connection, so after a crash the last line may find none.
+    was_run = call.result?.starts_with("ERR unavailable ") != true and call.result != no_batch
+    if was_run { history.push(call) }
+  }
+
+  history
+}
+
+test "whatever fails, a batch is made whole or not at all, and a confirmed one is kept" {
+  with_server(model.port_count, () => {
+    first = nearly_fill_uplink()
+    scripts: List<List<List<Line>>> = [
+      [
+        as_batch([:remove(1, :uplink), :speed(1, :fast), :add(1, :core)], :commit),
+        as_batch([:remove(2, :uplink), :speed(3, :fast)], :commit),
+      ],
+      [
+        as_batch([:add(8, :uplink), :speed(9, :fast)], :commit),
+        as_batch([:bundle_speed(:uplink, :fast)], :check),
+      ],
+    ]
+    var histories = simulate(() => {
+      tasks.map_index(scripts.size, i => exchange_through_faults("client-{i}", scripts[i]))
+    })
+
+    // A failed sync can spoil the writes that follow it, so make one more before the power fails.
+    histories.push(exchange_through_faults("later", [as_batch([:speed(10, :fast)], :commit)]))
+    power_loss()
+    start([])
+    expect are_explained(first, histories)
   })
 }
 
