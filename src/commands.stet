@@ -110,7 +110,7 @@ fn only_port(state: Chassis, number: PortNumber) -> Map<PortNumber, Port> {
 
 // ## Terms for claims
 
-spec fn is_valid(command: Command, state: Chassis) -> Bool {
+pub spec fn is_valid(command: Command, state: Chassis) -> Bool {
   match command {
     :set_speed(number, _) => chassis.is_free(state, number)
     :add(number, name) => chassis.is_free(state, number)
@@ -124,7 +124,7 @@ spec fn is_valid(command: Command, state: Chassis) -> Bool {
 }
 
 // What an accepted command makes of the port with this number. A port that doesn't exist is none.
-spec fn port_after(command: Command, number: PortNumber, before: Port?) -> Port? {
+pub spec fn port_after(command: Command, number: PortNumber, before: Port?) -> Port? {
   was = before else {
     is_new = command is :grow_to(last) and number <= last
     return if is_new { Port { speed: :gbit_1, bundle: none } } else { none }
@@ -149,7 +149,7 @@ spec fn is_shown(number: PortNumber, command: Command, state: Chassis) -> Bool {
 }
 
 // Says that the refusal is about this command, that it's true, and that no earlier reason is.
-spec fn is_reason(refusal: Refusal, command: Command, state: Chassis) -> Bool {
+pub spec fn is_reason(refusal: Refusal, command: Command, state: Chassis) -> Bool {
   match refusal {
     :no_such_port(number) => command is :set_speed(named, _) | :add(named, _) | :remove(named, _)
       and named == number

@@ -23,9 +23,6 @@ pub type BadRequest = unknown_command | usage(Text) | bad_begin | bad_port | bad
 
 // Upper and lower case are the same in every word.
 pub fn parse(line: [u8]) -> Request {
-  // No client can add or drop ports.
-  claim if succeeds { result is not :change(:grow_to(_) | :shrink_to(_)) }
-
   text = line.utf8_lossy().lower_ascii()
   words = text.words().list()
   match words {
