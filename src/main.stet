@@ -9,9 +9,11 @@ import tasks
 import server/config
 import server/listener
 import server/state_machine
+import ./batch
 import ./chassis
 import ./commands
 import ./engine { Engine }
+import ./entry
 import ./talk
 import ./terms { PortNumber }
 
@@ -21,13 +23,15 @@ data Options is cli.Cli {
   ports: PortNumber,    // how many ports the chassis has
 }
 
-// The claims on `commands.apply` cover every change, since nothing else makes one.
+// The claims on `commands.apply` cover every change, in a batch or not, since nothing else makes
+// one.
 claim never uses chassis.Chassis.set_speed except [commands.apply]
 claim never uses chassis.Chassis.add except [commands.apply]
 claim never uses chassis.Chassis.remove except [commands.apply]
 claim never uses chassis.Chassis.set_bundle_speed except [commands.apply]
 claim never uses chassis.Chassis.grow_to except [commands.apply, chassis.Chassis.new]
 claim never uses chassis.Chassis.shrink_to except [commands.apply]
+claim never uses batch.run except [entry.Entry.run]
 
 fn main() {
   system.private_file_modes()  // so that this machine's other users can't read what it saves

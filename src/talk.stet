@@ -31,6 +31,7 @@ pub fn handle_connection(edit connection: listener.Connection) {
   }
 
   claim never uses engine.execute except [carry_out]
+  claim never uses engine.commit except [carry_out]
 
   var pending = Draft.no_batch
   loop {
@@ -63,6 +64,18 @@ pub fn handle_connection(edit connection: listener.Connection) {
 }
 
 fn answer(edit pending: Draft, line: [u8]) -> Reply {
+  // **Slips.** A malformed line spoils any batch, and a malformed BEGIN opens a spoiled one.
+  claim every protocol.parse(_) failed problem {
+    pending
+      == if old pending is :no_batch and problem is not :bad_begin {
+        Draft.no_batch
+      } else {
+        Draft.spoiled
+      }
+  }
+
+  claim every protocol.parse(_) returned parsed { is_draft_after(pending, parsed, old pending) }
+
   request = protocol.parse(line) catch problem {
     // The lines after a malformed BEGIN were meant as steps, so they mustn't run singly.
     if pending is not :no_batch or problem is :bad_begin { pending = :spoiled }
@@ -80,6 +93,26 @@ fn carry_out(edit pending: Draft, request: Request) -> Reply {
 
   claim if succeeds and request is :change(_) and old pending is :no_batch {
     last engine.execute returned report and result is :report(shown) and identical(shown, report)
+  }
+
+  // **Only COMMIT.** Nothing in a batch goes to the engine but a COMMIT, once, with just the steps
+  // that were noted, and never if it's spoiled.
+  claim before engine.execute(_) { old pending is :no_batch }
+  claim before engine.commit(steps) {
+    request is :commit and old pending == :open(steps) and not engine.commit called
+  }
+
+  claim is_draft_after(pending, request, old pending)
+  claim if succeeds and request is :commit {
+    last engine.commit returned report and result is :report(shown) and identical(shown, report)
+  }
+
+  claim before check(steps) {
+    request is :check and old pending is :open(noted) and noted == steps
+  }
+
+  claim if succeeds and request is :check {
+    last check returned report and result is :report(shown) and identical(shown, report)
   }
 
   // A listing comes whole from one look at the chassis.
@@ -119,6 +152,14 @@ fn carry_out(edit pending: Draft, request: Request) -> Reply {
 
 // The largest batch takes some 60 ms, so it's tried on another thread, where it holds nobody up.
 fn check(steps: [Step]) -> Report {
+  claim if succeeds {
+    last engine.current_chassis returned seen and identical(result, batch.dry_run(seen, steps))
+  }
+
+  claim if fails Refused(refused) {
+    last engine.current_chassis returned seen and batch.dry_run(seen, steps) fails refused
+  }
+
   state = engine.current_chassis()
   cores.compute(() => batch.dry_run(state, steps))
     else fail error.unavailable("CHECK was cut short")
@@ -138,4 +179,22 @@ pub fn send_goodbye(socket: net.Conn, reason: listener.EndReason) {
     :too_long => _ = Net.write(socket, protocol.too_long_reply)
     :draining | :idle | :stopped(_) | :closed | :aborted => {}
   }
+}
+
+// ## Terms for claims
+
+// Says what a well-formed request makes of the connection's batch, whatever its reply.
+spec fn is_draft_after(after: Draft, request: Request, before: Draft) -> Bool {
+  match request {
+    :change(command) => is_noted(after, :change(command), before)
+    :expectation(expected) => is_noted(after, :expectation(expected), before)
+    :begin => if before is :no_batch { after is :open([]) } else { after is :spoiled }
+    :commit | :abort => after is :no_batch
+    :check | :list_bundles | :list_free_ports => after == before
+  }
+}
+
+spec fn is_noted(after: Draft, step: Step, before: Draft) -> Bool {
+  :open(steps) = before else return after == before
+  if steps.size < 1_000 { after is :open(now) and now == steps + [step] } else { after is :spoiled }
 }
