@@ -45,6 +45,7 @@ A request is one line. Type it into any TCP client, or from bash:
 | `BUNDLE-SPEED bundle speed` | Sets the speed of all its ports | Those ports and the bundle |
 | `BUNDLES` | | Every bundle |
 | `FREE` | | Every port that's in no bundle |
+| `BEGIN`, `EXPECT`, `CHECK`, `COMMIT`, `ABORT` | See [Batches](#batches) | |
 
 A speed is 100M, 1G, 2.5G, 5G, 10G, 25G, 40G, 50G, 100G, 200G, 400G or 800G. A bundle's name begins
 with a letter, and has up to 32 letters, digits, `.`, `_` and `-`.
@@ -59,13 +60,15 @@ reply is one line, with `ERR`, a code for scripts and an explanation for people:
 | `bundled` | The port is in a bundle, so it can't join one or change speed by itself |
 | `bundle_full`, `speed_mismatch` | The bundle has eight ports, or runs at another speed |
 | `not_a_member` | The port isn't in that bundle |
+| `not_as_expected` | An `EXPECT` failed. The explanation ends with the line that was found |
+| `no_batch`, `in_batch`, `batch_full`, `spoiled` | No batch is open, one already is, it has 1,000 steps, or it had a mistake |
 | `usage`, `bad_port`, `bad_speed`, `bad_name` | The request is malformed |
 | `unavailable` | The disk is full or failing, or memory is short. Try again later |
 | `unknown_command`, `too_long`, `busy` | The line isn't a command or is over 1,024 bytes, or the server is full. The connection closes |
 | `unconfirmed` | The change may or may not have been saved. The connection closes |
 
-No other error changes anything. After `unconfirmed`, or if no reply comes, check with `BUNDLES` and
-`FREE`.
+No other error changes the chassis. After `unconfirmed`, or if no reply comes, check with `BUNDLES`
+and `FREE`.
 
 A script has to read its replies. If it hangs up first, its later requests may not be run. If it
 sends megabytes before it reads, it stalls, and is disconnected after a minute.
@@ -74,8 +77,55 @@ Stop the server with SIGTERM or Ctrl-C before you upgrade it. After a crash, a s
 disk, or a start that changed the number of ports and then couldn't listen, a new release won't run
 the commands that the old one logged. So start and stop the old one first, with the same `--ports`.
 
+## Batches
+A batch makes several changes as one. It happens whole or not at all, even through a crash, and
+nobody sees it half done. This one moves port 40 from edge, at 1G, to core, at 10G, but only if core
+is still as it was last seen. Requests are marked with `>`.
+
+    > BEGIN
+    OK 0
+    > EXPECT bundle core 10G 2
+    OK 1
+    step 1
+    > REMOVE 40 edge
+    OK 1
+    step 2
+    > SPEED 40 10G
+    OK 1
+    step 3
+    > ADD 40 core
+    OK 1
+    step 4
+    > COMMIT
+    OK 3
+    port 40 10G core
+    bundle core 10G 2 40
+    bundle edge -
+
+After `BEGIN`, each `SPEED`, `ADD`, `REMOVE`, `BUNDLE-SPEED` or `EXPECT` is a step, and is only noted.
+`BUNDLES` and `FREE` still show the real chassis. An open batch reserves nothing, and is thrown away
+if its connection ends.
+
+| Request | What it does |
+|-|-|
+| `EXPECT port 5 1G uplink`, `EXPECT port 6 10G -` | Requires the port to stand just so at this step |
+| `EXPECT bundle uplink 1G 4 5` | The same for a bundle, with all its members, in any order |
+| `EXPECT bundle lab -` | Requires that there's no such bundle |
+| `COMMIT` | Runs the steps in order, each on what the earlier ones left, and ends the batch whatever the outcome |
+| `CHECK` | Gives the reply that `COMMIT` would now, but changes nothing and leaves the batch open. It can't foresee a full disk |
+| `ABORT` | Throws the batch away |
+
+`COMMIT` shows each port and bundle that the changes would have shown singly, once, as the whole
+batch left it. If a step is refused, nothing changes, and the error names the step:
+
+    ERR not_as_expected step 1: found bundle core 10G 2 7
+
+A script may send a whole batch before it reads any reply. A malformed line, another `BEGIN` or a
+step after the 1,000th spoils the batch, and then its steps, `CHECK` and `COMMIT` get `spoiled`.
+`COMMIT` and `ABORT` still end it. `BEGIN` with extra words opens a batch that's already spoiled.
+
 ## What's proved
-These hold for every chassis and every command.
+These hold for every chassis, every command and every batch.
 
 - A bundle's ports always share one speed, and there are never more than eight. A port can't be in
   two bundles, since it holds only one bundle's name. The ports are numbered from 1, with no gaps.
@@ -97,15 +147,26 @@ These hold for every chassis and every command.
   finds exactly the ports that are in no bundle. Each takes one look at the chassis and changes
   nothing. The copy that it asks the engine for is exact, at any size. Ports always come in order of
   number.
-- Only a whole line is taken as a request. The change that it's read as goes to the engine unaltered,
-  and the report that's turned into text is the one that came back. That text has the right count,
-  and then a line for each of the report's ports and bundles, in order.
+- A batch is accepted exactly when each step passes on what the earlier ones left, and then does just
+  what its changes would singly. Otherwise it changes nothing, and the first refused step is named,
+  with its true reason. An `EXPECT` passes exactly when the port or bundle stands so.
+- A batch reports just the ports and bundles that its changes would have, once each and in order, as
+  it left them. A port that it doesn't report hasn't changed, and none leaves its bundle unless a
+  step removes it.
+- `CHECK` takes one look at the chassis, and its report or refused step is the one that the batch
+  would get on that chassis.
+- In a batch, only `COMMIT` asks the engine for a change. It asks once, with the steps as they were
+  noted, and never if the batch is spoiled. Each of the three mistakes spoils a batch, and only
+  `COMMIT` or `ABORT` makes way for a new one.
+- Only a whole line is taken as a request. Outside a batch, the change that it's read as goes to the
+  engine unaltered. The report that's turned into text is the one that came back. That text has the
+  right count, and then a line for each of the report's ports and bundles, in order.
 
 The proofs don't say which request a line's words stand for, or that it's run just once. Nor do they
 cover the words in a reply's lines, a refusal's way from the rules to its line, or the sending. They
 also leave out the engine, which is Stet's `server/state_machine`, and how src/engine.stet hands it
-commands. It runs them one at a time and saves them. So a change that the rules accept can still get
-`unavailable` or `unconfirmed`.
+commands and batches. It runs them one at a time and saves them. So a change that the rules accept
+can still get `unavailable` or `unconfirmed`.
 
 ## What's checked as it runs
 - A saved chassis is checked as it's loaded, for one speed and at most eight ports in each bundle,
@@ -115,17 +176,22 @@ commands. It runs them one at a time and saves them. So a change that the rules 
 - Reading a request's words, and writing replies and errors. The running server is compared with a
   plain model on generated requests, with and without a restart. A listing's lines and the built
   server's refusals are also checked at every port number.
-- That the replies to concurrent clients fit some serial order. The running server is checked under
-  many simulated interleavings.
-- That a change is saved whole or not at all, and a confirmed one is kept, through simulated crashes,
-  power losses and disk faults. That includes a start that adds or drops ports, or is refused.
+- That a connection keeps its batch from line to line and loses it at its end, which reply each step
+  and mistake gets, and that `EXPECT` takes members in any order. Batches are compared with the model
+  too.
+- That the replies to concurrent clients fit some serial order, so that nobody sees a batch half done.
+  The running server is checked under many simulated interleavings.
+- That a change or a batch is saved whole or not at all, and a confirmed one is kept, through
+  simulated crashes, power losses and disk faults. That includes a start that adds or drops ports, or
+  is refused.
+- That a command that was logged before there were batches is still read as itself.
 - What a start writes about the number of ports, and its exit code when one is in the way. The
   running server is compared with the model on generated restarts.
 - That a start is refused with another server's data or address, or by a new release after a crash.
   A start whose address is taken leaves the number of ports alone.
 - The limits on a connection: 1,024 bytes in a line, ten minutes of silence, and `busy` when the
   server has run out of file descriptors.
-- That the built server copes with 4,096 ports, 64 clients at once and a kill, and that other users
-  can't read what it saves.
+- That the built server copes with 4,096 ports, batches of 1,000 steps, 64 clients at once and a
+  kill, and that other users can't read what it saves.
 
 No test runs the built server short of memory.
