@@ -1,10 +1,10 @@
 # Notes
 
 ## Open questions about the spec
-1. Should `EXPECT bundle core 1G 97` give `no_such_port` on a chassis of 96 ports? For now it gives
-   `not_as_expected` with the bundle's line, and only `EXPECT port` gives `no_such_port`.
-2. Should `CHECK` foresee `unavailable`? It saves nothing, so for now it gives the rules' answer even
-   on a full disk, where `COMMIT` would get `unavailable`.
+1. Should a range ever set a bundled port? The ticket says that it sets every port, but for a bundled
+   one that clashes with rules 1, 4 and 5 below. So for now a range with any bundled port in it gets
+   `bundled`, and sets nothing. That's so even if it covers the whole bundle, or the port already has
+   that speed, as it is for one port. `BUNDLE-SPEED` is still the only way to change a bundle's speed.
 
 ## Rules that must always hold
 1. All the ports in a bundle run at the same speed.
@@ -23,6 +23,8 @@
     on it half done.
 11. An accepted batch does just what its changes would, sent singly with nobody else connected.
 12. Only a `COMMIT` makes a batch's steps change anything.
+13. An accepted range leaves each of its ports at that speed, and changes no port outside it.
+14. A range is set whole or not at all, even through a crash.
 
 ## Other rules
 - `ADD` refuses a port of another speed than the bundle's, so no request changes a speed that it
@@ -37,6 +39,8 @@
   that it's in.
 - If `ADD` could be refused for several reasons, it gives the first of `no_such_port`, `bundled`,
   `bundle_full` and `speed_mismatch`.
+- A range that's refused as `bundled` names its lowest bundled port. If it also runs past the end of
+  the chassis, it gets `no_such_port` instead.
 - A client may send several requests without waiting. They're answered in order, a refusal doesn't
   stop the later ones, and other clients' requests may run between them.
 - `COMMIT`, `ABORT` or `CHECK` with extra words is a malformed line like any other. It spoils the
@@ -45,6 +49,8 @@
   listings still answer. Only the 1,001st step gets `batch_full`, and later ones get `spoiled`.
 - `EXPECT bundle lab 4 5` has members without a speed, so it's `usage` and not `bad_speed`. A member
   is named twice even if it's spelled `4` and `04`.
+- `EXPECT bundle` with a member that the chassis lacks gives `not_as_expected`. Only `EXPECT port`
+  gives `no_such_port`.
 - A `CHECK` that's refused doesn't spoil the batch.
 - Every `COMMIT` of an unspoiled batch is saved, so it can get `unavailable` even if it has no changes.
 - A script that hangs up without reading its replies may have its later requests left unrun.
