@@ -193,6 +193,7 @@ spec fn step_shows_port(step: Step, number: PortNumber, before: Port?) -> Bool {
   match step {
     :change(:set_speed(named, _) | :add(named, _) | :remove(named, _)) => named == number
     :change(:set_bundle_speed(name, _)) => before is some(port) and port.bundle == name
+    :change(:set_range_speed(range, _)) => chassis.is_in_range(number, range)
     else => false
   }
 }

@@ -2,7 +2,7 @@
 must not panic
 
 import bytes { Bytes }
-import ./terms { BundleName, PortNumber, Speed }
+import ./terms { BundleName, PortNumber, PortRange, Speed }
 
 pub const max_members = 8
 
@@ -68,6 +68,10 @@ pub fn Chassis.free_ports(self) -> Map<PortNumber, Port> {
 
 pub fn Chassis.members(self, name: BundleName) -> Map<PortNumber, Port> {
   @ports.filter((_, port) => port.bundle == name)
+}
+
+pub fn Chassis.ports_in(self, range: PortRange) -> Map<PortNumber, Port> {
+  @ports.filter((number, _) => range.first <= number <= range.last)
 }
 
 pub fn Chassis.bundle(self, name: BundleName) -> Bundle {
@@ -149,6 +153,16 @@ pub spec fn is_member(chassis: Chassis, number: PortNumber, name: BundleName) ->
   chassis.ports.get(number) is some(port) and port.bundle == name
 }
 
+pub spec fn is_in_range(number: PortNumber, range: PortRange) -> Bool {
+  range.first <= number <= range.last
+}
+
+pub spec fn is_all_free(chassis: Chassis, range: PortRange) -> Bool {
+  every number: PortNumber {
+    if is_in_range(number, range) { is_free(chassis, number) }
+  }
+}
+
 pub spec fn has_room(chassis: Chassis, name: BundleName) -> Bool {
   chassis.ports.values().count(port => port.bundle == name) < 8
 }
@@ -207,6 +221,16 @@ pub fn Chassis.set_speed(edit self, number: PortNumber, speed: Speed) {
 
   _ = @free_port(number)
   @ports[number] = Port { speed }
+}
+
+// A bundled port refuses the whole range, as it would a SPEED of its own.
+pub fn Chassis.set_range_speed(edit self, range: PortRange, speed: Speed) {
+  if range.last > @ports.size { fail Refusal.no_such_port(max(range.first, @ports.size + 1)) }
+
+  for number in range.first..=range.last { _ = @free_port(number) }
+  for number, edit port in @ports {
+    if range.first <= number <= range.last { port.speed = speed }
+  }
 }
 
 // The first port that's added to a name creates the bundle, and gives it its speed.

@@ -4,13 +4,14 @@ must not panic
 
 import bytes { Bytes }
 import ./chassis { Bundle, Chassis, Port, Refusal }
-import ./terms { BundleName, PortNumber, Speed }
+import ./terms { BundleName, PortNumber, PortRange, Speed }
 
 pub type Command =
   | set_speed(PortNumber, Speed)
   | add(PortNumber, BundleName)
   | remove(PortNumber, BundleName)
   | set_bundle_speed(BundleName, Speed)
+  | set_range_speed(PortRange, Speed)
   // No request makes these two. They come from --ports, at a start.
   | grow_to(PortNumber)
   | shrink_to(PortNumber)
@@ -53,14 +54,15 @@ pub fn apply(edit state: Chassis, command: Command) -> Report {
     }
   }
 
-  // **True reports.** A report shows just the port and the bundle that the command named, or every
-  // port of a bundle whose speed it set. It shows everything as the command left it.
+  // **True reports.** A report shows just the ports and the bundle that the command named, or
+  // every port of a bundle whose speed it set. It shows everything as the command left it.
   claim if succeeds {
     every number: PortNumber { result.ports.has(number) == is_shown(number, command, state) }
   }
 
   claim if succeeds { chassis.is_ascending(result.ports.keys()) }
-  claim if succeeds and command is :set_speed(_, _) | :grow_to(_) | :shrink_to(_) {
+  claim if succeeds
+      and command is :set_speed(_, _) | :set_range_speed(_, _) | :grow_to(_) | :shrink_to(_) {
     result.bundles.size == 0
   }
 
@@ -93,6 +95,10 @@ pub fn apply(edit state: Chassis, command: Command) -> Report {
       state.set_bundle_speed(name, speed)
       Report { ports: state.members(name), bundles: [state.bundle(name)] }
     }
+    :set_range_speed(range, speed) => {
+      state.set_range_speed(range, speed)
+      Report { ports: state.ports_in(range) }
+    }
     :grow_to(last) => {
       state.grow_to(last)
       Report {}
@@ -118,6 +124,7 @@ pub spec fn is_valid(command: Command, state: Chassis) -> Bool {
       and chassis.all_members_run_at(state, name, state.ports[number].speed)
     :remove(number, name) => chassis.is_member(state, number, name)
     :set_bundle_speed(name, _) => any _, port in state.ports { port.bundle == name }
+    :set_range_speed(range, _) => chassis.is_all_free(state, range)
     :grow_to(_) => true
     :shrink_to(last) => chassis.is_unused_above(state, last)
   }
@@ -135,6 +142,7 @@ pub spec fn port_after(command: Command, number: PortNumber, before: Port?) -> P
     :add(named, name) if named == number => Port { ..was, bundle: name }
     :remove(named, _) if named == number => Port { ..was, bundle: none }
     :set_bundle_speed(name, speed) if was.bundle == name => Port { ..was, speed }
+    :set_range_speed(range, speed) if chassis.is_in_range(number, range) => Port { ..was, speed }
     :shrink_to(last) if number > last => none
     else => was
   }
@@ -144,12 +152,14 @@ spec fn is_shown(number: PortNumber, command: Command, state: Chassis) -> Bool {
   match command {
     :set_speed(named, _) | :add(named, _) | :remove(named, _) => named == number
     :set_bundle_speed(name, _) => chassis.is_member(state, number, name)
+    :set_range_speed(range, _) => chassis.is_in_range(number, range)
     :grow_to(_) | :shrink_to(_) => false
   }
 }
 
 // Says that the refusal is about this command, that it's true, and that no earlier reason is.
 pub spec fn is_reason(refusal: Refusal, command: Command, state: Chassis) -> Bool {
+  if command is :set_range_speed(range, _) { return is_range_reason(refusal, range, state) }
   match refusal {
     :no_such_port(number) => command is :set_speed(named, _) | :add(named, _) | :remove(named, _)
       and named == number
@@ -175,5 +185,24 @@ pub spec fn is_reason(refusal: Refusal, command: Command, state: Chassis) -> Boo
     :in_use(number) =>
       command is :shrink_to(last) and chassis.is_first_in_use_above(state, last, number)
     :unexpected_port(_, _) | :unexpected_bundle(_) => false
+  }
+}
+
+// A range is refused for its lowest missing port or, if it has none, for its lowest bundled one.
+spec fn is_range_reason(refusal: Refusal, range: PortRange, state: Chassis) -> Bool {
+  match refusal {
+    :no_such_port(number) => chassis.is_in_range(number, range)
+      and not state.ports.has(number)
+      and every lower: PortNumber {
+        if range.first <= lower < number { state.ports.has(lower) }
+      }
+    :bundled(number, name) => chassis.is_in_range(number, range)
+      and chassis.is_member(state, number, name)
+      and every other: PortNumber {
+        if chassis.is_in_range(other, range) {
+          state.ports.has(other) and (other >= number or chassis.is_free(state, other))
+        }
+      }
+    else => false
   }
 }

@@ -26,6 +26,7 @@ data Options is cli.Cli {
 // The claims on `commands.apply` cover every change, in a batch or not, since nothing else makes
 // one.
 claim never uses chassis.Chassis.set_speed except [commands.apply]
+claim never uses chassis.Chassis.set_range_speed except [commands.apply]
 claim never uses chassis.Chassis.add except [commands.apply]
 claim never uses chassis.Chassis.remove except [commands.apply]
 claim never uses chassis.Chassis.set_bundle_speed except [commands.apply]

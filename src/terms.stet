@@ -6,6 +6,9 @@ pub const max_name_size = 32
 
 pub type PortNumber = Int where 1 <= it <= max_ports
 
+// Both ends are included.
+pub data PortRange { first: PortNumber, last: PortNumber } where first <= last
+
 pub table Speed | label: Str {
   mbit_100      | "100M"
   gbit_1        | "1G"
