@@ -471,6 +471,7 @@ test "any mistake spoils a batch, which stays until COMMIT or ABORT" {
     ("ADD 1", "usage"),
     ("EXPECT bundle a 1G", "usage"),
     ("ADD 0 a", "bad_port"),
+    ("SPEED 2-1 1G", "bad_port"),
     ("ADD 1 2", "bad_name"),
   )
   (ending, reply) = each(("COMMIT", "ERR spoiled"), ("ABORT", "OK 0"))
@@ -574,6 +575,112 @@ test "an unknown command is told every command" {
     expect send("ann", "HELLO")
       == "ERR unknown_command use SPEED, ADD, REMOVE, BUNDLE-SPEED, BUNDLES, FREE, "
         + "BEGIN, EXPECT, CHECK, COMMIT or ABORT"
+  })
+}
+
+// ## Ranges
+
+// There are 96 ports. Ports 3 to 10 are in uplink, 11 is in lab, and 40 is in core, at 10G. Of the
+// free ones, 2 is at 10G and 12 at 25G.
+fn with_three_bundles(scene: fn()) {
+  with_server(ports: 96, () => {
+    for number in 3..=10 { _ = send("ann", "ADD {number} uplink") }
+    _ = send("ann", "ADD 11 lab\nSPEED 40 10G\nADD 40 core\nSPEED 2 10G\nSPEED 12 25G")
+    scene()
+  })
+}
+
+// The lines that show these ports as free and at this speed, each after a line ending.
+fn free_lines(first: Int, last: Int, speed: Str) -> Text {
+  numbers_up_to(last)[first - 1..].map(number => "\nport {number} {speed} -").join("")
+}
+
+// Returns the reply to a request that has to leave the whole chassis as it was.
+fn send_in_vain(connection: Str, request: Str) -> Text {
+  before = send("operator", "BUNDLES\nFREE")
+  reply = send(connection, request)
+  expect send("operator", "BUNDLES\nFREE") == before
+  reply
+}
+
+test "a range sets and shows each of its ports, whatever it ran at" {
+  with_three_bundles(() => {
+    expect send("ann", "SPEED 13-15 10G") == "OK 3\nport 13 10G -\nport 14 10G -\nport 15 10G -"
+    expect send("bo", "FREE").contains("\nport 12 25G -{free_lines(13, 15, "10G")}\nport 16 1G -\n")
+    expect send("ann", "SPEED 12-14 10G") == "OK 3\nport 12 10G -\nport 13 10G -\nport 14 10G -"
+    expect send("ann", "speed 016-16 2.5g") == "OK 1\nport 16 2.5G -"
+  })
+}
+
+test "a malformed range is told why, and changes nothing" {
+  with_three_bundles(() => {
+    for range in ["13-", "-13", "0-2", "13-14-15", "90-4097"] {
+      expect send_in_vain("ann", "SPEED {range} 1G")
+        == "ERR bad_port a port is a number from 1 to 4096"
+    }
+
+    expect send_in_vain("ann", "SPEED 15-13 1G") == "ERR bad_port a range's lower port comes first"
+    expect send_in_vain("ann", "ADD 13-14 core").starts_with("ERR bad_port ")
+    expect send_in_vain("ann", "SPEED 13 - 15 1G") == "ERR usage SPEED port speed"
+    expect send_in_vain("ann", "SPEED 13-15 3G").starts_with("ERR bad_speed ")
+  })
+}
+
+test "a range that runs past the end names the lowest port that's missing, and sets none" {
+  with_three_bundles(() => {
+    for (range, missing) in [("95-99", 97), ("200-300", 200), ("1-97", 97)] {
+      expect send_in_vain("ann", "SPEED {range} 40G")
+        == "ERR no_such_port the chassis has no port {missing}"
+    }
+  })
+}
+
+test "a range can't set a bundled port, even with all of its bundle or to the speed that it has" {
+  with_three_bundles(() => {
+    for (request, obstacle) in [
+      ("SPEED 1-3 40G", "3 is in uplink"),
+      ("SPEED 10-13 40G", "10 is in uplink"),
+      ("SPEED 3-10 40G", "3 is in uplink"),
+      ("SPEED 11-11 40G", "11 is in lab"),
+      ("SPEED 39-41 10G", "40 is in core"),
+    ] {
+      expect send_in_vain("ann", request) == "ERR bundled port {obstacle}"
+    }
+  })
+}
+
+test "a range is one step of a batch, and CHECK and COMMIT show each of its ports" {
+  with_three_bundles(() => {
+    begin("ann", ["SPEED 20-22 10G", "ADD 21 core"])
+    shown = "OK 4\nport 20 10G -\nport 21 10G core\nport 22 10G -\nbundle core 10G 21 40"
+    expect send_in_vain("ann", "CHECK") == shown
+    expect send("ann", "COMMIT") == shown
+  })
+}
+
+test "a range that's refused undoes its batch" {
+  with_three_bundles(() => {
+    begin("ann", ["SPEED 30-31 5G", "SPEED 96-97 5G"])
+    expect send_in_vain("ann", "COMMIT") == "ERR no_such_port step 2: the chassis has no port 97"
+    begin("ann", ["ADD 31 lab", "SPEED 30-32 5G"])
+    expect send_in_vain("ann", "COMMIT") == "ERR bundled step 2: port 31 is in lab"
+  })
+}
+
+test "a line card's ports are set at once, kept through a kill, and put back to be dropped" {
+  with_three_bundles(() => {
+    _ = commit("ann", ["SPEED 20-22 10G", "ADD 21 core"])
+    expect send("ann", "SPEED 49-96 25G") == "OK 48" + free_lines(49, 96, "25G")
+    stop(each(Stop.all))
+    start([])
+    free = send("second", "FREE")
+    expect free.starts_with("OK 85\n")
+    expect free.ends_with("\nport 48 1G -" + free_lines(49, 96, "25G"))
+
+    expect send("second", "SPEED 49-96 1G") == "OK 48" + free_lines(49, 96, "1G")
+    send_sigterm()
+    start(arguments(ports: 48))
+    expect send("third", "FREE").starts_with("OK 37\n")
   })
 }
 

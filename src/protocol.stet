@@ -5,7 +5,7 @@ import ./batch { Change, Expectation }
 import ./chassis { Bundle, Port, Refusal }
 import ./commands { Report }
 import ./draft { Mistake }
-import ./terms { BundleName, PortNumber, Speed }
+import ./terms { BundleName, PortNumber, PortRange, Speed }
 
 pub type Request =
   | change(Change)
@@ -19,13 +19,23 @@ pub type Request =
 
 pub type Reply = report(Report) | noted(step: Int)
 
-pub type BadRequest = unknown_command | usage(Text) | bad_begin | bad_port | bad_speed | bad_name
+pub type BadRequest =
+  | unknown_command
+  | usage(Text)
+  | bad_begin
+  | bad_port
+  | backward_range
+  | bad_speed
+  | bad_name
 
 // Upper and lower case are the same in every word.
 pub fn parse(line: [u8]) -> Request {
   text = line.utf8_lossy().lower_ascii()
   words = text.words().list()
   match words {
+    ["speed", ports, speed] if ports.cut('-') is (first, some(last)) => {
+      :change(:set_range_speed(parse_range(first, last), parse_speed(speed)))
+    }
     ["speed", port, speed] => :change(:set_speed(parse_port(port), parse_speed(speed)))
     ["speed", ..] => fail BadRequest.usage("SPEED port speed")
     ["add", port, bundle] => :change(:add(parse_port(port), parse_name(bundle)))
@@ -91,6 +101,12 @@ fn parse_bundle(name: Str, speed: Str, ports: [Str]) -> Bundle {
 fn parse_port(word: Str) -> PortNumber {
   number = word.parse_digits(10) else fail BadRequest.bad_port
   PortNumber.of(number) else fail BadRequest.bad_port
+}
+
+fn parse_range(first_word: Str, last_word: Str) -> PortRange {
+  (first, last) = (parse_port(first_word), parse_port(last_word))
+  if first > last { fail BadRequest.backward_range }
+  PortRange { first, last }
 }
 
 fn parse_speed(word: Str) -> Speed {
@@ -166,6 +182,7 @@ pub fn bad_request_reply(problem: BadRequest) -> Text {
     :usage(form) => "ERR usage {form}\n"
     :bad_begin => "ERR usage BEGIN\n"
     :bad_port => "ERR bad_port a port is a number from 1 to {terms.max_ports}\n"
+    :backward_range => "ERR bad_port a range's lower port comes first\n"
     :bad_speed => {
       labels = Speed.all.map(speed => speed.label).join(" ")
       "ERR bad_speed a speed is one of {labels}\n"

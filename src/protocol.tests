@@ -128,6 +128,31 @@ test "a refused step gets its usual error, with its number before the explanatio
   }
 }
 
+// ## Ranges
+
+test "a range names the ports and the speed that were sent, unless it's backward" (
+  one: PortNumber,
+  other: PortNumber,
+  speed: Speed,
+) {
+  (first, last) = (min(one, other), max(one, other))
+  expect parse("SPEED {first}-{last} {speed.label}")
+    == :change(:set_range_speed(PortRange { first, last }, speed))
+  if first < last {
+    expect parse("SPEED {last}-{first} {speed.label}") fails BadRequest.backward_range
+  }
+}
+
+test "each end of a range is a port number" {
+  end = each("", "0", "4097", "-1", "+1", "1.0", "one", "1-1", "99999999999999999999999")
+  expect parse("SPEED {each("{end}-4096", "1-{end}", "{end}-{end}")} 1G") fails BadRequest.bad_port
+}
+
+test "only SPEED takes a range" {
+  line = each("ADD 1-2 a", "REMOVE 1-2 a", "EXPECT port 1-2 1G -", "EXPECT bundle a 1G 1-2")
+  expect parse(line) fails BadRequest.bad_port
+}
+
 // ## EXPECT
 
 test "a port's line can be expected as a reply printed it" (number: PortNumber, port: Port) {
