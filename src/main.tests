@@ -932,6 +932,19 @@ test "the replies to clients who act at once are those of some serial order" {
   })
 }
 
+test "a range that races with an ADD is set whole before it, or refused whole after it" {
+  with_server(ports: 3, () => {
+    (added, set) = simulate(only: [], () => {
+      tasks.all(() => send("ann", "ADD 3 lab"), () => send("bo", "SPEED 1-3 10G"))
+    })
+
+    speed = if set.starts_with("OK") { "10G" } else { "1G" }
+    expect set == "OK 3" + free_lines(1, 3, "10G") or set == "ERR bundled port 3 is in lab"
+    expect added == "OK 2\nport 3 {speed} lab\nbundle lab {speed} 3"
+    expect send("cy", "FREE") == "OK 2" + free_lines(1, 2, speed)
+  })
+}
+
 // An exchange is some lines that a connection sends. Only the last may read or change the chassis,
 // so it's the one whose reply and timing are recorded.
 type Exchanges = List<Call<List<Line>, Text>>
@@ -1110,6 +1123,25 @@ test "whatever fails, a change is made whole or not at all, and a confirmed one 
     start([])
     histories.push(run_client("operator", [Step.bundles, Step.free]))
     expect first_unexplained(first, histories) is none
+  })
+}
+
+test "whatever fails, a range is set whole or not at all, and a confirmed one is kept" {
+  with_server(model.port_count, () => {
+    scripts: List<List<Step>> = [
+      [:range_speed(1, 6, :fast), :range_speed(3, 9, :slow)],
+      [:add(8, :core), :free, :range_speed(9, 10, :fast)],
+    ]
+    var histories = simulate(() => {
+      tasks.map_index(scripts.size, i => run_client_through_faults("client-{i}", scripts[i]))
+    })
+
+    // A failed sync can spoil the writes that follow it, so make one more before the power fails.
+    histories.push(run_client("later", [Step.add(7, :uplink)]))
+    power_loss()
+    start([])
+    histories.push(run_client("operator", [Step.bundles, Step.free]))
+    expect first_unexplained(Model {}, histories) is none
   })
 }
 

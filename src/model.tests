@@ -15,6 +15,7 @@ pub table Rate | label: Str {
 
 pub type Step =
   | speed(Number, Rate)
+  | range_speed(Number, Number, Rate)  // The two ends are sent with the lower first.
   | add(Number, Name)
   | remove(Number, Name)
   | bundle_speed(Name, Rate)
@@ -24,6 +25,7 @@ pub type Step =
 pub fn Step.line(self) -> Text {
   match self {
     :speed(number, rate) => "SPEED {number} {rate.label}"
+    :range_speed(one, other, rate) => "SPEED {min(one, other)}-{max(one, other)} {rate.label}"
     :add(number, name) => "ADD {number} {name.name}"
     :remove(number, name) => "REMOVE {number} {name.name}"
     :bundle_speed(name, rate) => "BUNDLE-SPEED {name.name} {rate.label}"
@@ -44,6 +46,7 @@ pub fn contested_step() -> Step {
   rate = sim.one_of(Rate.all)
   sim.one_of([
     Step.speed(number, rate),
+    Step.range_speed(number, port_count, rate),
     Step.add(number, name),
     Step.add(number, name),
     Step.remove(number, name),
@@ -93,6 +96,7 @@ pub fn Model.reply_to(edit self, step: Step) -> Text {
       @free[number] = rate
       ok([@port_line(number)])
     }
+    :range_speed(one, other, rate) => @set_range(min(one, other), max(one, other), rate)
     :add(number, name) => {
       rate = @free[number]
       edit group = @groups.get_or_insert(name, Group { rate, members: [] })
@@ -120,6 +124,20 @@ pub fn Model.reply_to(edit self, step: Step) -> Text {
     :bundles => ok(@groups.keys().map(name => @bundle_line(name)).sorted())
     :free => ok(@free.keys().sorted().map(number => @port_line(number)))
   }
+}
+
+fn Model.set_range(edit self, first: Number, last: Number, rate: Rate) -> Text {
+  numbers = List.filled_by(last - first + 1, at => Number(first + at))
+  for number in numbers {
+    if number > @last_port { return "ERR no_such_port the chassis has no port {number}" }
+  }
+
+  for number in numbers {
+    if @owner(number) is some(owner) { return "ERR bundled port {number} is in {owner.name}" }
+  }
+
+  for number in numbers { @free[number] = rate }
+  ok(numbers.map(number => @port_line(number)))
 }
 
 fn Model.owner(self, number: Number) -> Name? {
