@@ -227,7 +227,12 @@ pub fn Chassis.set_speed(edit self, number: PortNumber, speed: Speed) {
 pub fn Chassis.set_range_speed(edit self, range: PortRange, speed: Speed) {
   if range.last > @ports.size { fail Refusal.no_such_port(max(range.first, @ports.size + 1)) }
 
-  for number in range.first..=range.last { _ = @free_port(number) }
+  for number, port in @ports {
+    if range.first <= number <= range.last and port.bundle is some(name) {
+      fail Refusal.bundled(number, name)
+    }
+  }
+
   for number, edit port in @ports {
     if range.first <= number <= range.last { port.speed = speed }
   }

@@ -150,7 +150,7 @@ fn carry_out(edit pending: Draft, request: Request) -> Reply {
   }
 }
 
-// The largest batch takes some 60 ms, so it's tried on another thread, where it holds nobody up.
+// The largest batch takes some 200 ms, so it's tried on another thread, where it holds nobody up.
 fn check(steps: [Step]) -> Report {
   claim if succeeds {
     last engine.current_chassis returned seen and identical(result, batch.dry_run(seen, steps))

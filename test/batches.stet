@@ -1,4 +1,5 @@
-// Runs the largest batches through the built server, and has many clients commit at once.
+// Runs the largest batches and ranges through the built server, and has many clients commit at
+// once.
 import exec
 import net
 import settings
@@ -22,6 +23,10 @@ fn bundle_lines(speed: Str) -> List<Text> {
   List.filled_by(bundle_count, bundle => bundle_line(bundle, speed))
 }
 
+fn free_lines(speed: Str) -> List<Text> {
+  List.filled_by(port_count, at => "port {at + 1} {speed} -")
+}
+
 // Sends a whole batch before it reads any reply, and returns the last one's lines after its "OK n".
 fn send_batch(address: net.Port, steps: [Text], ending: Str) -> List<Text> {
   socket = net.connect("127.0.0.1", address)
@@ -42,6 +47,19 @@ fn send_batch(address: net.Port, steps: [Text], ending: Str) -> List<Text> {
 fn main() {
   address = settings.port("PORT") else panic("PORT isn't set")
   first = server.start(address, port_count)
+
+  // This batch takes the longest, since each of its steps sets every port.
+  ranges = List.filled_by(max_steps, _ => "SPEED 1-{port_count} 800G")
+  for ending in ["CHECK", "COMMIT"] {
+    if send_batch(address, ranges, ending) != free_lines("800G") {
+      panic("the reply to a {ending} of ranges is wrong")
+    }
+  }
+
+  if ask(address, ["SPEED 1-{port_count} 1G"]) != free_lines("1G") {
+    panic("the longest range's reply is wrong")
+  }
+
   additions = List.filled_by(port_count, at => "ADD {at + 1} {name(at / 8)}")
   for steps in additions.chunks(max_steps) { _ = send_batch(address, steps, "COMMIT") }
 

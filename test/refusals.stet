@@ -39,6 +39,7 @@ fn main() {
     missing = "ERR no_such_port the chassis has no port {number}"
     [
       ("SPEED {number} 10G", missing),
+      ("SPEED {number}-4096 10G", missing),
       ("ADD {number} edge", missing),
       ("REMOVE {number} edge", missing),
     ]
@@ -54,6 +55,7 @@ fn main() {
     ("ADD {number} fast", "ERR speed_mismatch the port is 1G and the bundle is 10G"),
     ("ADD {number} b{number}", "OK 2"),
     ("SPEED {number} 10G", "ERR bundled port {number} is in b{number}"),
+    ("SPEED {number}-4096 10G", "ERR bundled port {number} is in b{number}"),
     ("ADD {number} edge", "ERR bundled port {number} is in b{number}"),
     ("REMOVE {number} edge", "ERR not_a_member port {number} isn't in edge"),
   ])
