@@ -67,10 +67,15 @@ pub fn Chassis.free_ports(self) -> Map<PortNumber, Port> {
 }
 
 pub fn Chassis.members(self, name: BundleName) -> Map<PortNumber, Port> {
+  claim every number: PortNumber { result.has(number) == is_member(self, number, name) }
+  claim is_ascending(result.keys())
+
   @ports.filter((_, port) => port.bundle == name)
 }
 
 pub fn Chassis.ports_in(self, range: PortRange) -> Map<PortNumber, Port> {
+  claim is_ascending(result.keys())
+
   @ports.filter((number, _) => range.first <= number <= range.last)
 }
 
@@ -163,6 +168,25 @@ pub spec fn is_all_free(chassis: Chassis, range: PortRange) -> Bool {
   }
 }
 
+// A range is refused for its lowest missing port or, if it has none, for its lowest bundled one.
+pub spec fn is_range_reason(refusal: Refusal, range: PortRange, chassis: Chassis) -> Bool {
+  match refusal {
+    :no_such_port(number) => is_in_range(number, range)
+      and not chassis.ports.has(number)
+      and every lower: PortNumber {
+        if range.first <= lower < number { chassis.ports.has(lower) }
+      }
+    :bundled(number, name) => is_in_range(number, range)
+      and is_member(chassis, number, name)
+      and every other: PortNumber {
+        if is_in_range(other, range) {
+          chassis.ports.has(other) and (other >= number or is_free(chassis, other))
+        }
+      }
+    else => false
+  }
+}
+
 pub spec fn has_room(chassis: Chassis, name: BundleName) -> Bool {
   chassis.ports.values().count(port => port.bundle == name) < 8
 }
@@ -211,6 +235,14 @@ pub spec fn describes(bundle: Bundle, chassis: Chassis) -> Bool {
     and (bundle.speed is none) == (bundle.members.size == 0)
 }
 
+proof fn has_ports_up_to_size(chassis: Chassis) {
+  claim every number: PortNumber {
+    chassis.ports.has(number) == (number <= chassis.ports.size)
+  } by {
+    prove if number <= chassis.ports.size { chassis.ports.keys()[number - 1] == number }
+  }
+}
+
 // ## Changing
 // The engine doesn't undo a refused command, so each of these makes all its checks before it edits.
 
@@ -225,6 +257,20 @@ pub fn Chassis.set_speed(edit self, number: PortNumber, speed: Speed) {
 
 // A bundled port refuses the whole range, as it would a SPEED of its own.
 pub fn Chassis.set_range_speed(edit self, range: PortRange, speed: Speed) {
+  claim succeeds == is_all_free(old self, range)
+  claim if fails refusal { is_range_reason(refusal, range, old self) }
+
+  // **Whole or not at all.** Every port of the range is set and no other, or else none is.
+  claim every number: PortNumber {
+    @ports.get(number)
+      == if succeeds and range.first <= number <= range.last {
+        Port { speed, bundle: none }
+      } else {
+        (old @ports).get(number)
+      }
+  }
+
+  proof has_ports_up_to_size(self)
   if range.last > @ports.size { fail Refusal.no_such_port(max(range.first, @ports.size + 1)) }
 
   for number, port in @ports {

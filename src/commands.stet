@@ -159,7 +159,7 @@ spec fn is_shown(number: PortNumber, command: Command, state: Chassis) -> Bool {
 
 // Says that the refusal is about this command, that it's true, and that no earlier reason is.
 pub spec fn is_reason(refusal: Refusal, command: Command, state: Chassis) -> Bool {
-  if command is :set_range_speed(range, _) { return is_range_reason(refusal, range, state) }
+  if command is :set_range_speed(range, _) { return chassis.is_range_reason(refusal, range, state) }
   match refusal {
     :no_such_port(number) => command is :set_speed(named, _) | :add(named, _) | :remove(named, _)
       and named == number
@@ -185,24 +185,5 @@ pub spec fn is_reason(refusal: Refusal, command: Command, state: Chassis) -> Boo
     :in_use(number) =>
       command is :shrink_to(last) and chassis.is_first_in_use_above(state, last, number)
     :unexpected_port(_, _) | :unexpected_bundle(_) => false
-  }
-}
-
-// A range is refused for its lowest missing port or, if it has none, for its lowest bundled one.
-spec fn is_range_reason(refusal: Refusal, range: PortRange, state: Chassis) -> Bool {
-  match refusal {
-    :no_such_port(number) => chassis.is_in_range(number, range)
-      and not state.ports.has(number)
-      and every lower: PortNumber {
-        if range.first <= lower < number { state.ports.has(lower) }
-      }
-    :bundled(number, name) => chassis.is_in_range(number, range)
-      and chassis.is_member(state, number, name)
-      and every other: PortNumber {
-        if chassis.is_in_range(other, range) {
-          state.ports.has(other) and (other >= number or chassis.is_free(state, other))
-        }
-      }
-    else => false
   }
 }
