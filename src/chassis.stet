@@ -236,11 +236,7 @@ pub spec fn describes(bundle: Bundle, chassis: Chassis) -> Bool {
 }
 
 proof fn has_ports_up_to_size(chassis: Chassis) {
-  claim every number: PortNumber {
-    chassis.ports.has(number) == (number <= chassis.ports.size)
-  } by {
-    prove if number <= chassis.ports.size { chassis.ports.keys()[number - 1] == number }
-  }
+  claim every number: PortNumber { chassis.ports.has(number) == (number <= chassis.ports.size) }
 }
 
 // ## Changing
