@@ -40,6 +40,7 @@ A request is one line. Type it into any TCP client, or from bash:
 | Request | What it does | What the reply shows |
 |-|-|-|
 | `SPEED port speed` | Sets a free port's speed | The port |
+| `SPEED first-last speed` | Sets the speed of a range of free ports, all or none | Each port of the range |
 | `ADD port bundle` | Adds a free port to a bundle of the same speed, or starts a new one | The port and the bundle |
 | `REMOVE port bundle` | Frees the port. A bundle ends with its last port | The port and the bundle |
 | `BUNDLE-SPEED bundle speed` | Sets the speed of all its ports | Those ports and the bundle |
@@ -49,6 +50,11 @@ A request is one line. Type it into any TCP client, or from bash:
 
 A speed is 100M, 1G, 2.5G, 5G, 10G, 25G, 40G, 50G, 100G, 200G, 400G or 800G. A bundle's name begins
 with a letter, and has up to 32 letters, digits, `.`, `_` and `-`.
+
+A range includes both of its ends and has no spaces, as in `SPEED 49-96 10G`. Only `SPEED` takes one,
+and in a batch it's one step. If it runs past the end of the chassis, it gets `no_such_port`, and
+otherwise if any of its ports is in a bundle, it gets `bundled`. Either names the lowest such port,
+and no port is set.
 
 A reply is `OK n` followed by n lines, each `port NUMBER SPEED BUNDLE` or `bundle NAME SPEED PORT…`.
 A free port has `-` for its bundle, and a bundle that has just ended has `-` for its speed. Or the
@@ -132,6 +138,9 @@ These hold for every chassis, every command and every batch.
 - A port's speed can be set exactly when the port is free. It can be added exactly when it's free and
   the bundle has room and no other speed, and removed exactly when it's in that bundle. Each does
   just that, and changes no other port.
+- A range can be set exactly when all of its ports exist and are free. That leaves each of them at
+  the new speed, and changes no port outside it. A refused range sets none, and its reason has its
+  lowest missing port or, if none is missing, its lowest bundled one.
 - An existing bundle's speed can always be set, and that changes all of its ports and no others.
 - A port stays in its bundle until it's removed from that bundle, and until then only a change to the
   whole bundle alters its speed.
@@ -142,7 +151,7 @@ These hold for every chassis, every command and every batch.
 - A refused change leaves the chassis as it was, and its reason is the first one that's true. The
   line that's written for a reason begins with that reason's code.
 - An accepted change reports the port and the bundle that it named, as it left them, and nothing
-  else. For `BUNDLE-SPEED`, it reports every port of the bundle.
+  else. It reports every port of a range, and for `BUNDLE-SPEED`, every port of the bundle.
 - `BUNDLES` finds every bundle once, in order of name, with just its ports and their speed. `FREE`
   finds exactly the ports that are in no bundle. Each takes one look at the chassis and changes
   nothing. The copy that it asks the engine for is exact, at any size. Ports always come in order of
@@ -181,17 +190,17 @@ can still get `unavailable` or `unconfirmed`.
   too.
 - That the replies to concurrent clients fit some serial order, so that nobody sees a batch half done.
   The running server is checked under many simulated interleavings.
-- That a change or a batch is saved whole or not at all, and a confirmed one is kept, through
+- That a change, a range or a batch is saved whole or not at all, and a confirmed one is kept, through
   simulated crashes, power losses and disk faults. That includes a start that adds or drops ports, or
   is refused.
-- That a command that was logged before there were batches is still read as itself.
+- That what was logged before there were batches or ranges is still read as itself.
 - What a start writes about the number of ports, and its exit code when one is in the way. The
   running server is compared with the model on generated restarts.
 - That a start is refused with another server's data or address, or by a new release after a crash.
   A start whose address is taken leaves the number of ports alone.
 - The limits on a connection: 1,024 bytes in a line, ten minutes of silence, and `busy` when the
   server has run out of file descriptors.
-- That the built server copes with 4,096 ports, batches of 1,000 steps, 64 clients at once and a
-  kill, and that other users can't read what it saves.
+- That the built server copes with 4,096 ports, a range of all of them, batches of 1,000 steps, 64
+  clients at once and a kill, and that other users can't read what it saves.
 
 No test runs the built server short of memory.
