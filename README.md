@@ -131,51 +131,66 @@ step after the 1,000th spoils the batch, and then its steps, `CHECK` and `COMMIT
 `COMMIT` and `ABORT` still end it. `BEGIN` with extra words opens a batch that's already spoiled.
 
 ## What's proved
-These hold for every chassis, every command and every batch.
+The rules below are proved for every chassis, every change and every batch. Parts of the server
+around them are only tested, and [Where the proofs stop](#where-the-proofs-stop) names those.
 
-- A bundle's ports always share one speed, and there are never more than eight. A port can't be in
-  two bundles, since it holds only one bundle's name. The ports are numbered from 1, with no gaps.
+Ports and bundles:
+- A bundle's ports always share one speed, and there are never more than eight. A port is in at most
+  one bundle. The ports are numbered from 1, with no gaps.
 - A port's speed can be set exactly when the port is free. It can be added exactly when it's free and
-  the bundle has room and no other speed, and removed exactly when it's in that bundle. Each does
-  just that, and changes no other port.
+  the bundle is new, or has room and the same speed. It can be removed exactly when it's in that
+  bundle. Each does just that, and changes no other port.
 - A range can be set exactly when all of its ports exist and are free. That leaves each of them at
-  the new speed, and changes no port outside it. A refused range sets none, and its reason has its
-  lowest missing port or, if none is missing, its lowest bundled one.
+  the new speed, and changes no port outside it.
 - An existing bundle's speed can always be set, and that changes all of its ports and no others.
 - A port stays in its bundle until it's removed from that bundle, and until then only a change to the
   whole bundle alters its speed.
-- Adding ports to the chassis leaves every old port as it was, and the new ones are free, at 1G.
-- Ports can be dropped exactly when all of them are free and at 1G, and the rest stay as they were.
-  So neither adding nor dropping ports loses a bundle's member or a speed, and no client can ask for
-  either. The port that a refused start picks to name is the lowest that's in the way.
-- A refused change leaves the chassis as it was, and its reason is the first one that's true. The
-  line that's written for a reason begins with that reason's code.
-- An accepted change reports the port and the bundle that it named, as it left them, and nothing
-  else. It reports every port of a range, and for `BUNDLE-SPEED`, every port of the bundle.
-- `BUNDLES` finds every bundle once, in order of name, with just its ports and their speed. `FREE`
-  finds exactly the ports that are in no bundle. Each takes one look at the chassis and changes
-  nothing. The copy that it asks the engine for is exact, at any size. Ports always come in order of
-  number.
-- A batch is accepted exactly when each step passes on what the earlier ones left, and then does just
-  what its changes would singly. Otherwise it changes nothing, and the first refused step is named,
-  with its true reason. An `EXPECT` passes exactly when the port or bundle stands so.
-- A batch reports just the ports and bundles that its changes would have, once each and in order, as
-  it left them. A port that it doesn't report hasn't changed, and none leaves its bundle unless a
-  step removes it.
-- `CHECK` takes one look at the chassis, and its report or refused step is the one that the batch
-  would get on that chassis.
-- In a batch, only `COMMIT` asks the engine for a change. It asks once, with the steps as they were
-  noted, and never if the batch is spoiled. Each of the three mistakes spoils a batch, and only
-  `COMMIT` or `ABORT` makes way for a new one.
-- Only a whole line is taken as a request. Outside a batch, the change that it's read as goes to the
-  engine unaltered. The report that's turned into text is the one that came back. That text has the
-  right count, and then a line for each of the report's ports and bundles, in order.
+- A refused change leaves the chassis as it was, and its reason is true. If several are, it's the
+  first of `no_such_port`, `bundled`, `bundle_full` and `speed_mismatch`. For a range, it's about the
+  lowest such port.
 
-The proofs don't say which request a line's words stand for, or that it's run just once. Nor do they
-cover the words in a reply's lines, a refusal's way from the rules to its line, or the sending. They
-also leave out the engine, which is Stet's `server/state_machine`, and how src/engine.stet hands it
-commands and batches. It runs them one at a time and saves them. So a change that the rules accept
-can still get `unavailable` or `unconfirmed`.
+A restart with another `--ports`:
+- Adding ports leaves every old port as it was, and the new ones are free, at 1G.
+- Ports can be dropped exactly when all of them are free and at 1G, and the rest stay as they were.
+  Otherwise the lowest port that's in the way is the one that's picked for the message.
+- So neither loses a bundle's member or a speed. No client can ask for either.
+
+Batches:
+- A batch is accepted exactly when each step passes on what the earlier ones left, and then does just
+  what its changes would singly. Otherwise it changes nothing, and is refused for the first step that
+  fails, with that step's true reason.
+- An `EXPECT` passes exactly when the port or bundle is as it says.
+- No port leaves its bundle unless a step removes it.
+- `CHECK` changes nothing, and finds what `COMMIT` would on the chassis as it stood at one moment.
+- A client with a batch open can change nothing except by `COMMIT`. That runs just the steps that
+  were noted, and none if the batch is spoiled.
+- A malformed line, another `BEGIN` or a step after the 1,000th spoils a batch. Only `COMMIT` or
+  `ABORT` makes way for a new one.
+
+What's picked for a reply:
+- An accepted change shows just the port and the bundle that it named, as it left them. A range shows
+  each of its ports, and `BUNDLE-SPEED` each port of the bundle.
+- An accepted batch shows just the ports and bundles that its changes would have, once each, as it
+  left them. A port that it doesn't show hasn't changed.
+- `BUNDLES` shows every bundle once, with just its ports and their speed. `FREE` shows exactly the
+  ports that are in no bundle. Each shows the chassis as it stood at one moment, and changes nothing.
+- Ports come in order of number, and bundles in order of name. The n of `OK n` counts them.
+
+### Where the proofs stop
+These jobs are only tested. A slip in one could break a rule above as a client sees it.
+
+- **Reading a request.** It's proved that only a whole line is taken as a request, and that what it's
+  read as is passed on unaltered. It isn't proved that its words are read rightly, or that it's run
+  just once.
+- **Keeping a batch open.** What each request does to an open or spoiled batch is proved. That the
+  connection keeps the batch from one line to the next isn't.
+- **Running and saving changes.** It isn't proved that each change or batch is run on the real
+  chassis, one at a time, and that its result is kept and saved. So all that's promised about
+  concurrent clients and crashes is only tested. Stet's `server/state_machine` does most of that
+  job. A change that the rules accept can still get `unavailable` or `unconfirmed`.
+- **Writing a reply.** It isn't proved that each port and bundle that's picked gets its line, with
+  the right words, or that the reply is sent. Each reason for a refusal is proved to be written with
+  its own code, but not that a client's `ERR` is one that the rules gave.
 
 ## What's checked as it runs
 - A saved chassis is checked as it's loaded, for one speed and at most eight ports in each bundle,
