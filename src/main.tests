@@ -1259,3 +1259,44 @@ test "whatever fails during a start with too few ports, none is dropped" {
     expect send("after", "FREE") == "OK 3\nport 1 10G -\nport 2 1G -\nport 4 1G -"
   })
 }
+
+// ## Stops and exit codes
+
+const core = "bundle core 10G 21 40"
+const uplink = "bundle uplink 1G 3 4 5 6 7 8 9 10"
+
+// There are 48 ports, with the bundles core and uplink, and port 11 in lab. Of the free ones, 2, 12
+// to 15, 20 and 22 are at 10G, and 16 is at 2.5G.
+fn with_48_ports_in_use(scene: fn()) {
+  with_server(ports: 48, () => {
+    for number in 3..=10 { _ = send("setup", "ADD {number} uplink") }
+    _ = send("setup", "SPEED 2 10G\nSPEED 12-15 10G\nSPEED 16 2.5G\nSPEED 20-22 10G\nSPEED 40 10G")
+    _ = send("setup", "ADD 11 lab\nADD 21 core\nADD 40 core")
+    start([])
+    scene()
+  })
+}
+
+test "a stop that can't save says so and exits with 1, and the next one makes up for it" {
+  bundles = "OK 3\n{core}\nbundle lab 1G 1 11\n{uplink}"
+  with_48_ports_in_use(() => {
+    expect send("ann", "ADD 1 lab") == "OK 2\nport 1 1G lab\nbundle lab 1G 1 11"
+    since = checkpoint()
+    set_disk_fault(each(:full, :error))
+    send_sigterm()
+    expect since.exit_codes() == [1]
+    expect since.was_logged("error: the stop couldn't save")
+
+    set_disk_fault(:ok)
+    start_build(1, [])
+    expect since.exit_codes() == [1, 2]
+
+    start_build(0, [])
+    expect send("bo", "BUNDLES") == bundles
+    send_sigterm()
+    expect since.exit_codes() == [1, 2, 0]
+
+    start_build(1, [])
+    expect send("cy", "BUNDLES") == bundles
+  })
+}
