@@ -29,6 +29,9 @@ pub fn run(folder: Path, last_port: PortNumber, serve: concurrent fn() fails err
       copy state
     },
     serve: () => {
+      // **True stops.** Success is exit code 0, which tells a script that it may upgrade.
+      claim if succeeds { last state_machine.snapshot_now returned true }
+
       match_port_count(last_port)
       serve()
     },

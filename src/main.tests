@@ -3,8 +3,8 @@ import concurrency_check { Call, Timing }
 import sim
 import tasks
 import server/scenarios {
-  checkpoint, close, kill, power_loss, run_command, send_sigterm, set_disk_fault, start,
-  start_build, wait, write_bytes,
+  checkpoint, close, kill, main_host, power_loss, program_is_running, run_command, send_sigterm,
+  set_disk_fault, start, start_build, wait, write_bytes,
 }
 import ./model { Line, Model, Session, Step }
 
@@ -1298,5 +1298,57 @@ test "a stop that can't save says so and exits with 1, and the next one makes up
 
     start_build(1, [])
     expect send("cy", "BUNDLES") == bundles
+  })
+}
+
+// Does as an upgrade script would: starts the next release after exit code 0, or else this one.
+fn start_after(exit_code: Int?, ports: Int) {
+  since = checkpoint()
+  start_build(if exit_code == 0 { 1 } else { 0 }, arguments(ports))
+  expect since.exit_codes() == []
+}
+
+test "whatever fails during a stop, nothing confirmed is lost, and 0 lets the next release start" {
+  with_server(model.port_count, () => {
+    before = run_client("before", [Step.add(1, :uplink)])
+    since = checkpoint()
+    (during, _) = simulate(() => {
+      tasks.all(() => run_client_through_faults("ann", [Step.add(2, :uplink)]), send_sigterm)
+    })
+
+    // If a crash came first, the simulation has started the server again.
+    exit_code = if program_is_running() { none } else { since.exit_codes().last() }
+    power_loss()
+    start_after(exit_code, model.port_count)
+    after = run_client("operator", [Step.bundles, Step.free])
+    expect first_unexplained(Model {}, [before, during, after]) is none
+  })
+}
+
+// Lets this many writes, syncs and other changes through, and then fails each with an I/O error.
+fn break_disk_after(changes: Int) {
+  main_host().edit_disk(disk => { disk.failing_changes = [changes] + List.filled(1_000, 0) })
+}
+
+// Returns whether any change had failed.
+fn mend_disk() -> Bool {
+  main_host().edit_disk(disk => replace(edit disk.failing_changes, []).size <= 1_000)
+}
+
+test "wherever the disk breaks in a stop, it exits with 1 or lets the next release start" {
+  changes = each(0..=40)
+  with_server(ports: 2, () => {
+    _ = send("before", "ADD 1 uplink\nADD 2 uplink")
+    since = checkpoint()
+    break_disk_after(changes)
+    send_sigterm()
+    has_failed = mend_disk()
+    expect changes < 40 or not has_failed  // So every point in the stop is tried.
+
+    exit_code = if since.was_logged("error: the stop couldn't save") { 1 } else { 0 }
+    expect since.exit_codes() == [exit_code] and (has_failed or exit_code == 0)
+    if each(false, true) { power_loss() }
+    start_after(exit_code, ports: 2)
+    expect send("after", "BUNDLES") == "OK 1\nbundle uplink 1G 1 2"
   })
 }
