@@ -1,10 +1,7 @@
 # Notes
 
 ## Open questions about the spec
-1. Should a range ever set a bundled port? The ticket says that it sets every port, but for a bundled
-   one that clashes with rules 1, 4 and 5 below. So for now a range with any bundled port in it gets
-   `bundled`, and sets nothing. That's so even if it covers the whole bundle, or the port already has
-   that speed, as it is for one port. `BUNDLE-SPEED` is still the only way to change a bundle's speed.
+None.
 
 ## Rules that must always hold
 1. All the ports in a bundle run at the same speed.
@@ -25,6 +22,8 @@
 12. Only a `COMMIT` makes a batch's steps change anything.
 13. An accepted range leaves each of its ports at that speed, and changes no port outside it.
 14. A range is set whole or not at all, even through a crash.
+15. If a stop exits with 0, the next release starts on that data, with every confirmed change.
+16. A stop that fails loses no confirmed change.
 
 ## Other rules
 - `ADD` refuses a port of another speed than the bundle's, so no request changes a speed that it
@@ -39,6 +38,8 @@
   that it's in.
 - If `ADD` could be refused for several reasons, it gives the first of `no_such_port`, `bundled`,
   `bundle_full` and `speed_mismatch`.
+- A range never sets a bundled port, even if it covers the whole bundle or the port already has that
+  speed.
 - A range that's refused as `bundled` names its lowest bundled port. If it also runs past the end of
   the chassis, it gets `no_such_port` instead.
 - A client may send several requests without waiting. They're answered in order, a refusal doesn't
@@ -67,6 +68,11 @@
 - A start that can't listen exits before it opens the data, so the number of ports stays as it was.
   That isn't so with TCP port 0, which can't be reserved ahead. A client that connects while the data
   loads waits.
+- Every stop saves the whole chassis, so on a full or failing disk it exits with 1 even if nothing
+  has changed. So does one whose save takes over 20 seconds.
+- A stop saves twice, and its exit code goes by the first. If only the second fails, standard error
+  says that another build will refuse the data, but it won't. If only the first fails, the stop exits
+  with 1, though the next release would start.
 - Damaged data stops a start, with exit code 4. But if the log that a crash left is later cut short,
   as by a bad copy, that looks like the crash's own work, and the changes that were cut off are lost
   without warning. So copy the data only after a clean stop.

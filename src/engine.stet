@@ -1,6 +1,7 @@
 // The state machine that owns the chassis. It runs one command or batch at a time, whichever client
 // sent it, and answers once that's on disk.
 import error
+import tasks
 import server/config
 import server/state_machine
 import ./batch { Refused, Step }
@@ -34,8 +35,23 @@ pub fn run(folder: Path, last_port: PortNumber, serve: concurrent fn() fails err
 
       match_port_count(last_port)
       serve()
+      save_for_next_release()
     },
   )
+}
+
+// Another release only starts on a snapshot with no commands after it. `state_machine.run` takes
+// one as it ends, but doesn't tell its caller if that fails. So this takes one first, and gives it
+// as long.
+fn save_for_next_release() {
+  claim if succeeds { last state_machine.snapshot_now returned true }
+
+  timeout = state_machine.Config<Entry> {}.last_snapshot_timeout
+  if not tasks.limit_waits(timeout, () => state_machine.snapshot_now(Engine)) {
+    fail error.other(
+      "the stop couldn't save, so start and stop this release again before upgrading"
+    )
+  }
 }
 
 // Adds ports to the saved chassis or drops them. Either is one command, so a crash can't split it.
