@@ -2,12 +2,20 @@
 //
 // A script starts in an empty folder, with the program's path in PROGRAM and a free port in PORT.
 import exec
+import file_details
+import io
 import net
+import tasks
 import server/listener
 
+fn this_release() -> Setting { Env.get("PROGRAM") else panic("PROGRAM isn't set") }
+
+fn arguments(listen: Str, port_count: Int) -> List<Text> {
+  ["--listen", listen, "--data", "data", "--ports", "{port_count}"]
+}
+
 pub fn command(listen: Str, port_count: Int) -> exec.Command {
-  program = Env.get("PROGRAM") else panic("PROGRAM isn't set")
-  exec.any_program(program, ["--listen", listen, "--data", "data", "--ports", "{port_count}"])
+  exec.any_program(this_release(), arguments(listen, port_count))
 }
 
 pub fn start(
@@ -20,6 +28,39 @@ pub fn start(
     else panic("the server didn't start")
   if Exec.stream(server, :output)?.next() is none { panic("the server didn't start") }
   server
+}
+
+// Returns as soon as the server takes connections, which is before it has loaded its data.
+pub fn launch(address: net.Port, run: exec.Command, options: exec.Start) -> exec.Child {
+  :started(server) = exec.start(run, options) else panic("the server didn't start")
+  while not Exec.has_ended(server) and tasks.sleep(1ms) is :woke {
+    _ = net.connect("127.0.0.1", address) catch _ { continue }
+    return server
+  }
+
+  panic("the server didn't start")
+}
+
+// Returns the bundles that another release finds in the data. That release is a copy of the program
+// with one bit of its build id changed, which is how the server tells releases apart.
+pub fn bundles_after_upgrade(address: net.Port, port_count: Int) -> List<Text> {
+  var program = io.read("{this_release()}")
+  note = program.find_bytes("GNU\0") else panic("the program has no build id")
+  program[note + 4] ^= 1
+  io.save("next-release", program)
+  file_details.chmod("next-release", 0o700)
+
+  run = exec.any_program("./next-release", arguments("127.0.0.1:{address}", port_count))
+  server = launch(address, run, exec.Start { error: :file("next-release.log", :truncate) })
+  bundles = ask(address, ["BUNDLES"])
+  if exec.stop(server, :term, 30s) is not :exited(0) { panic("the next release didn't stop") }
+
+  // Scripts may be given a development build, which only warns where a release would exit with 2.
+  if io.read_text("next-release.log").contains("DATA_NEW_RULES") {
+    panic("the next release would refuse the data")
+  }
+
+  bundles
 }
 
 // Sends the requests on a new connection, and returns the lines of the last reply after its "OK n".
