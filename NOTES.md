@@ -68,6 +68,8 @@ None.
 - A start that can't listen exits before it opens the data, so the number of ports stays as it was.
   That isn't so with TCP port 0, which can't be reserved ahead. A client that connects while the data
   loads waits.
+- SIGTERM or Ctrl-C while the data loads lets the start finish, with any change to the number of
+  ports, and then stops the server as usual.
 - Every stop saves the whole chassis, so on a full or failing disk it exits with 1 even if nothing
   has changed. So does one whose save takes over 20 seconds.
 - A stop saves twice, and its exit code goes by the first. If only the second fails, standard error

@@ -38,6 +38,10 @@ fn main() {
   system.private_file_modes()  // so that this machine's other users can't read what it saves
   options = cli.read<Options>("bundle-server")
 
+  // Until something has waited for SIGTERM or Ctrl-C, either would end the program with 0 and
+  // nothing saved. After this it's remembered, and the listener stops as soon as it has started.
+  tasks.cancel_when(() => {}, () => { _ = net.Signal.wait_for_term() })
+
   // A start may change the number of ports, so one that can't listen ends before it opens the data.
   config.reserve_port(options.listen.host, options.listen.port)
   with Engine = state_machine.new() {

@@ -4,7 +4,7 @@ import sim
 import tasks
 import server/scenarios {
   checkpoint, close, kill, main_host, power_loss, program_is_running, run_command, send_sigterm,
-  set_disk_fault, start, start_build, wait, write_bytes,
+  set_disk_fault, start, start_build, start_command, wait, write_bytes,
 }
 import ./model { Line, Model, Session, Step }
 
@@ -1350,5 +1350,21 @@ test "wherever the disk breaks in a stop, it exits with 1 or lets the next relea
     if each(false, true) { power_loss() }
     start_after(exit_code, ports: 2)
     expect send("after", "BUNDLES") == "OK 1\nbundle uplink 1G 1 2"
+  })
+}
+
+test "a stop at any point in a start saves, and lets the next release start" {
+  (how, ports) = each((Stop.kill, 1), (Stop.kill, 2), (Stop.sigterm, 2))
+  with_server(ports: 1, () => {
+    _ = send("before", "ADD 1 uplink")
+    stop(how)
+    set_disk_fault(:slow(100ms))
+    server = start_command(arguments(ports).join(" "))
+    wait(50ms + 100ms * each(0..12))
+    server.signal(each(:term, :int))
+    expect server.wait_for_exit(1m) == 0
+
+    start_after(0, ports)
+    expect send("after", "BUNDLES") == "OK 1\nbundle uplink 1G 1"
   })
 }
