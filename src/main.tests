@@ -3,8 +3,8 @@ import concurrency_check { Call, Timing }
 import sim
 import tasks
 import server/scenarios {
-  checkpoint, close, kill, main_host, power_loss, program_is_running, run_command, send_sigterm,
-  set_disk_fault, start, start_build, start_command, wait, write_bytes,
+  becomes_true, checkpoint, close, kill, main_host, power_loss, program_is_running, run_command,
+  send_sigterm, set_disk_fault, start, start_build, start_command, wait, write_bytes,
 }
 import ./model { Line, Model, Session, Step }
 
@@ -1366,5 +1366,31 @@ test "a stop at any point in a start saves, and lets the next release start" {
 
     start_after(0, ports)
     expect send("after", "BUNDLES") == "OK 1\nbundle uplink 1G 1"
+  })
+}
+
+// ## Hanging up
+
+// Starts the server again, as a process that can be sent any signal.
+fn restart_as_process(ports: Int) -> scenarios.HostProcess {
+  send_sigterm()
+  server = start_command(arguments(ports).join(" "))
+  expect becomes_true(1s, () => server.stdout() == "listening on 127.0.0.1:8090\n")
+  server
+}
+
+test "SIGHUP leaves the server running, with its connections and their batches" {
+  with_48_ports_in_use(() => {
+    server = restart_as_process(ports: 48)
+    begin("ann", ["ADD 2 core"])
+    for _ in 0..2 {
+      server.signal(:hup)
+      expect server.wait_for_exit(1m) is none
+    }
+
+    expect send("ann", "COMMIT") == "OK 2\nport 2 10G core\nbundle core 10G 2 21 40"
+    expect send("bo", "BUNDLES") == "OK 3\nbundle core 10G 2 21 40\nbundle lab 1G 11\n{uplink}"
+    server.signal(:int)
+    expect server.wait_for_exit(1s) == 0
   })
 }
