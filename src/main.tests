@@ -1394,3 +1394,31 @@ test "SIGHUP leaves the server running, with its connections and their batches" 
     expect server.wait_for_exit(1s) == 0
   })
 }
+
+test "no SIGHUP changes a reply or the exit code, from the start to the end of the stop" (
+  lines: List<Line>,
+  is_disk_full: Bool,
+) {
+  var plain = Model {}, session = Session {}
+  with_server(model.port_count, () => {
+    send_sigterm()
+    set_disk_fault(:slow(10ms))
+    server = start_command(arguments(model.port_count).join(" "))
+    tasks.cancel_when(
+      () => {
+        wait(1s)
+        for line in [Line.begin] + lines + [Line.commit] {
+          expect_session_replies("ann", edit plain, edit session, [line])
+        }
+
+        expect_model_replies("bo", edit plain, [])
+        if is_disk_full { set_disk_fault(:full) }
+        server.signal(:term)
+        expect server.wait_for_exit(1m) == if is_disk_full { 1 } else { 0 }
+      },
+      () => {
+        while tasks.sleep(7ms) is :woke { server.signal(:hup) }
+      },
+    )
+  })
+}

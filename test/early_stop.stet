@@ -8,6 +8,7 @@ import ./server { ask }
 const port_count = 4_096
 
 fn main() {
+  if server.skip_unless_linux() { return }
   address = settings.port("PORT") else panic("PORT isn't set")
   signals: List<unix.SignalKind> = [:term, :int]
   var bundles = List<Text>()

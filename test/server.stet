@@ -6,7 +6,15 @@ import file_details
 import io
 import net
 import tasks
+import unix
 import server/listener
+
+// For a script that needs Linux. Anywhere else, this marks it as skipped and returns true.
+pub fn skip_unless_linux() -> Bool {
+  if Process.system() is :linux { return false }
+  io.save("{Env.get("SKIP_FILE") else panic("SKIP_FILE isn't set")}", "it needs Linux")
+  true
+}
 
 fn this_release() -> Setting { Env.get("PROGRAM") else panic("PROGRAM isn't set") }
 
