@@ -24,6 +24,7 @@ None.
 14. A range is set whole or not at all, even through a crash.
 15. If a stop exits with 0, the next release starts on that data, with every confirmed change.
 16. A stop that fails loses no confirmed change.
+17. Neither SIGHUP nor the loss of its terminal ever stops a server that's listening.
 
 ## Other rules
 - `ADD` refuses a port of another speed than the bundle's, so no request changes a speed that it

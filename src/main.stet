@@ -42,6 +42,9 @@ fn main() {
   // nothing saved. After this it's remembered, and the listener stops as soon as it has started.
   tasks.cancel_when(() => {}, () => { _ = net.Signal.wait_for_term() })
 
+  // From its first use, this port counts each SIGHUP, which would otherwise end the program.
+  _ = net.Reload.wait(-1)
+
   // A start may change the number of ports, so one that can't listen ends before it opens the data.
   config.reserve_port(options.listen.host, options.listen.port)
   with Engine = state_machine.new() {
