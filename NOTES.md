@@ -71,6 +71,8 @@ None.
   loads waits.
 - SIGTERM or Ctrl-C while the data loads lets the start finish, with any change to the number of
   ports, and then stops the server as usual.
+- A line that the server can't write to standard output or standard error is dropped, and doesn't
+  change its exit code.
 - Every stop saves the whole chassis, so on a full or failing disk it exits with 1 even if nothing
   has changed. So does one whose save takes over 20 seconds.
 - A stop saves twice, and its exit code goes by the first. If only the second fails, standard error
