@@ -1,6 +1,8 @@
 // These tests run the real main on a simulated network, disk and clock.
 import concurrency_check { Call, Timing }
+import io
 import sim
+import system
 import tasks
 import server/scenarios {
   becomes_true, checkpoint, close, kill, main_host, power_loss, program_is_running, run_command,
@@ -1366,6 +1368,33 @@ test "a stop at any point in a start saves, and lets the next release start" {
 
     start_after(0, ports)
     expect send("after", "BUNDLES") == "OK 1\nbundle uplink 1G 1"
+  })
+}
+
+// Runs `f` while every write gets this error, though syncs and all else go on working.
+fn with_failing_writes(problem: system.FsError, f: fn()) {
+  for _ in 0..1_000 { Disk.write_at.answer_next(:failed(problem)) }
+  f()
+
+  // This uses up the errors that are left.
+  scratch = io.open_to_write("scratch")
+  loop {
+    scratch.write_at(0, "x") catch _ { continue }
+    return
+  }
+}
+
+test "a start that can't save its new ports exits with 1, and a second server with 3" {
+  with_48_ports_in_use(() => {
+    _ = send("before", "ADD 1 lab\nADD 2 core")
+    send_sigterm()
+    with_failing_writes(each(:other, :full), () => {
+      expect run_command(arguments(ports: 96).join(" ")).exit_code == 1
+    })
+
+    start(arguments(ports: 48))
+    expect send("after", "FREE").starts_with("OK 35\n")
+    expect run_command("--listen 127.0.0.1:9000 --data data --ports 48").exit_code == 3
   })
 }
 
