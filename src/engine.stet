@@ -79,6 +79,9 @@ fn match_port_count(wanted: PortNumber) {
     last current_chassis returned found and (found.ports.size == wanted or execute returned _)
   }
 
+  // **True codes.** The data is open by now, so no other server has it, and it isn't damaged.
+  claim if fails error.Error(failure) { failure.exit_code() is 1 | 2 }
+
   saved = current_chassis()
   if wanted == saved.ports.size { return }
 

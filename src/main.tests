@@ -1398,6 +1398,26 @@ test "a start that can't save its new ports exits with 1, and a second server wi
   })
 }
 
+test "however and whenever writes begin to fail, a start that gives up exits with 1" {
+  problem: system.FsError = each(:other, :full, :read_only, :too_large)
+  (how, ports) = each((Stop.sigterm, 1), (Stop.sigterm, 3), (Stop.kill, 2), (Stop.kill, 3))
+  with_server(ports: 2, () => {
+    _ = send("before", "ADD 1 uplink")
+    stop(how)
+    set_disk_fault(:slow(100ms))
+    server = start_command(arguments(ports).join(" "))
+    wait(50ms + 100ms * each(0..12))
+    with_failing_writes(problem, () => {
+      exit_code = server.wait_for_exit(10s)
+      expect exit_code == if server.stdout().is_empty() { 1 } else { none }
+      server.signal(:kill)
+    })
+
+    start(arguments(ports: 2))
+    expect send("after", "BUNDLES") == "OK 1\nbundle uplink 1G 1"
+  })
+}
+
 // ## Hanging up
 
 // Starts the server again, as a process that can be sent any signal.
