@@ -82,7 +82,7 @@ fn match_port_count(wanted: PortNumber) {
   // **True codes.** The data is open by now, so no other server has it, and it isn't damaged.
   claim if fails error.Error(failure) { failure.exit_code() is 1 | 2 }
 
-  saved = current_chassis()
+  saved = current_chassis() catch e { fail start_failure(e) }
   if wanted == saved.ports.size { return }
 
   // The command would refuse this too, but only after it was saved, and the disk may be full.
@@ -93,8 +93,17 @@ fn match_port_count(wanted: PortNumber) {
   // This comes first, so that a crash can't leave a change that nobody was told of.
   Log.line("changing the number of ports from {saved.ports.size} to {wanted}")
   command: Command = if wanted > saved.ports.size { :grow_to(wanted) } else { :shrink_to(wanted) }
-  _ = execute(command) catch Refused(_) { panic("no client can have used a port since the check") }
+  _ = execute(command) catch e {
+    match e {
+      Refused(_) => panic("no client can have used a port since the check")
+      error.Error(failure) => fail start_failure(failure)
+    }
+  }
 }
+
+// Keeps the message, but exits with 1. The engine calls a failing disk `:busy`, which would exit
+// with 3, as if another server had the data.
+fn start_failure(failure: error.Error) -> error.Error { error.other(failure.detail()) }
 
 fn in_use_message(wanted: PortNumber, number: PortNumber, port: Port) -> LogLine {
   var message: LogLine = "--ports is {wanted}, but port {number} is at {port.speed.label}"
