@@ -13,7 +13,8 @@ None.
    changes nothing. `CHECK` shows them as the batch would leave them.
 6. However many of us send requests at once, the replies are those of some one-at-a-time order, in
    which a `COMMIT` is one request.
-7. A change that was confirmed is still there after a crash or a restart.
+7. A change that was confirmed is still there after a crash or a restart, unless the log that a crash
+   left is damaged or cut short.
 8. No start, whatever its `--ports`, loses a bundle's member or a speed that someone set.
 9. A crash during a start leaves the old number of ports or the new one, and nothing in between.
 10. A batch happens whole or not at all, even through a crash, and no other client ever sees or acts
@@ -78,6 +79,3 @@ None.
 - A stop saves twice, and its exit code goes by the first. If only the second fails, standard error
   says that another build will refuse the data, but it won't. If only the first fails, the stop exits
   with 1, though the next release would start.
-- Damaged data stops a start, with exit code 4. But if the log that a crash left is later cut short,
-  as by a bad copy, that looks like the crash's own work, and the changes that were cut off are lost
-  without warning. So copy the data only after a clean stop.

@@ -79,10 +79,6 @@ and `FREE`.
 A script has to read its replies. If it hangs up first, its later requests may not be run. If it
 sends megabytes before it reads, it stalls, and is disconnected after a minute.
 
-Stop the server with SIGTERM or Ctrl-C before you upgrade it. After a crash, a stop on a full
-disk, or a start that changed the number of ports and then couldn't listen, a new release won't run
-the commands that the old one logged. So start and stop the old one first, with the same `--ports`.
-
 ## Batches
 A batch makes several changes as one. It happens whole or not at all, even through a crash, and
 nobody sees it half done. This one moves port 40 from edge, at 1G, to core, at 10G, but only if core
@@ -129,6 +125,60 @@ batch left it. If a step is refused, nothing changes, and the error names the st
 A script may send a whole batch before it reads any reply. A malformed line, another `BEGIN` or a
 step after the 1,000th spoils the batch, and then its steps, `CHECK` and `COMMIT` get `spoiled`.
 `COMMIT` and `ABORT` still end it. `BEGIN` with extra words opens a batch that's already spoiled.
+
+## Stopping and upgrading
+Stop the server with SIGTERM or Ctrl-C, and upgrade it only if it exits with 0. The next release then
+starts on its data, with every confirmed change. A stop that can't save, on a full or failing disk,
+says so on standard error and exits with 1. It loses no confirmed change.
+
+SIGHUP doesn't stop the server, and nor does closing its terminal. Its connections and open batches
+carry on. What it would have written there is lost, so send standard error to a file to keep it.
+
+| Exit code | Why |
+|-|-|
+| 0 | It was stopped, and saved its data |
+| 1 | A stop or a start couldn't save, it couldn't listen, or something else failed |
+| 2 | A flag is wrong, a port that's in use would be dropped, or this release refuses the data |
+| 3 | Another server has the data open |
+| 4 | The data is damaged. Keep it as it is, and restore a copy |
+| 101, 102 | It met a bug, or ran out of memory |
+| 128 and up | A signal ended it, as `kill -9` or a second Ctrl-C does. Treat that as a crash |
+
+### If a new release refuses the data
+The server logs each change as a command, and a stop replaces the log with the chassis itself. A new
+release won't run commands that an old one logged, and exits with 2. They can be left by a crash, by
+a stop that didn't exit with 0, or by a start that changed the number of ports and then failed.
+
+Mend the disk if need be. Then start the old release with the same `--ports`, and stop it, so that it
+exits with 0. If the old release is gone, copy the data folder, and start the new one once like this:
+
+    DATA_NEW_RULES=1 tmp/main --listen 127.0.0.1:7000 --data data --ports 48
+
+That runs the logged commands by the new release's rules. The risk is that those differ from the old
+ones. A confirmed change may then be refused or do something else, and one that was refused may be
+made, since refused requests are logged too. Nothing says which, and the result is soon saved for
+good. So compare `BUNDLES` and `FREE` with what you expect. Don't leave the setting on, or it will
+hide the same risk at the next upgrade.
+
+### After a crash
+A crash by itself loses no confirmed change. Damage to the log that it left can, and doesn't always
+stop a start, because it can't be told from a write that the crash cut short:
+
+- If the last record is damaged, the server can start without it, though its change was confirmed.
+  Records that were saved at the same moment, as for several clients, can go with it.
+- If the log is cut short, as by a bad copy, the server starts without the changes that were cut off.
+  That can be all of them since the last clean stop.
+- **There isn't always a warning.** Standard error may say that some bytes are being removed, and kept
+  in `state_machine.torn`. A cut between two records gets no such line.
+
+Damage to an earlier record stops the start, with exit code 4.
+
+So after a crash, read what the start writes to standard error. Even if that's nothing, compare
+`BUNDLES` and `FREE` with the latest changes that were confirmed, and make any that are missing again.
+
+It's only safe to copy the data after a stop that exited with 0, and before the next start. Copy the
+whole folder. A copy of a running server's data, or of what a crash or a failed stop left, may lack
+confirmed changes and still start.
 
 ## What's proved
 The rules below are proved for every chassis, every change and every batch. Parts of the server
