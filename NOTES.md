@@ -56,7 +56,6 @@ None.
   gives `no_such_port`.
 - A `CHECK` that's refused doesn't spoil the batch.
 - Every `COMMIT` of an unspoiled batch is saved, so it can get `unavailable` even if it has no changes.
-- A script that hangs up without reading its replies may have its later requests left unrun.
 - A blank line gets no reply. A last line with no line ending isn't run, since it may be cut short.
 - A connection is closed after ten minutes of silence, even with a batch open, or at once if it begins
   as HTTP does. Neither gets a reply.

@@ -76,8 +76,10 @@ reply is one line, with `ERR`, a code for scripts and an explanation for people:
 No other error changes the chassis. After `unconfirmed`, or if no reply comes, check with `BUNDLES`
 and `FREE`.
 
-A script has to read its replies. If it hangs up first, its later requests may not be run. If it
-sends megabytes before it reads, it stalls, and is disconnected after a minute.
+A script has to read its replies. **One that hangs up without reading them should expect to lose its
+later requests, and a batch altogether.** That's the usual outcome of `printf … > /dev/tcp/…`, and
+nothing reports it. Closing only the sending side is safe, if the script then reads to the end. One
+that sends megabytes before it reads stalls, and is disconnected after a minute.
 
 ## Batches
 A batch makes several changes as one. It happens whole or not at all, even through a crash, and
@@ -125,6 +127,28 @@ batch left it. If a step is refused, nothing changes, and the error names the st
 A script may send a whole batch before it reads any reply. A malformed line, another `BEGIN` or a
 step after the 1,000th spoils the batch, and then its steps, `CHECK` and `COMMIT` get `spoiled`.
 `COMMIT` and `ABORT` still end it. `BEGIN` with extra words opens a batch that's already spoiled.
+
+This script sends a batch, reads every reply, and fails unless the batch was made. After
+`ERR unconfirmed`, or a reply that doesn't come, it fails too, but the batch may have been made.
+
+```bash
+#!/bin/bash
+set -e
+requests=('BEGIN' 'SPEED 25 10G' 'ADD 25 core' 'COMMIT')
+
+exec 3<>/dev/tcp/127.0.0.1/7000
+printf '%s\n' "${requests[@]}" >&3
+for request in "${requests[@]}"; do
+  read -r status rest <&3 || { echo "$request: no reply" >&2; exit 1; }
+  if [[ $status == OK ]]; then
+    for ((n = 0; n < rest; n++)); do read -r line <&3; echo "$line"; done
+  else
+    echo "$request: $status $rest" >&2
+  fi
+done
+
+[[ $status == OK ]]  # The last reply was COMMIT's.
+```
 
 ## Stopping and upgrading
 Stop the server with SIGTERM or Ctrl-C, and upgrade it only if it exits with 0. The next release then

@@ -1,0 +1,57 @@
+// Sends a batch in the two ways that README.md calls safe: by its script, and by closing only the
+// sending side.
+import exec
+import net
+import settings
+import ./server { ask }
+
+const readme: [u8] = embed "../README.md"
+
+fn run_readme_script(address: net.Port) -> exec.RunResult {
+  rest = readme.cut_bytes("```bash\n").1 else panic("README.md has no script")
+  script = rest.cut_bytes("```").0.utf8_lossy().replace("/7000", "/{address}")
+  exec.run(exec.any_program("bash", ["-c", script]), timeout: 60s)
+}
+
+// Sends the requests in one write, closes the sending side, and reads to the end.
+fn send_and_shut(address: net.Port, requests: Str) -> Text {
+  socket = net.connect("127.0.0.1", address)
+  socket.add(requests)
+  _ = Net.shutdown(socket)
+  var replies = List<u8>()
+  while socket.next() is some(more) { replies.extend(more) }
+  replies.utf8_lossy()
+}
+
+fn main() {
+  if server.skip_unless_linux() { return }
+  address = settings.port("PORT") else panic("PORT isn't set")
+  running = server.start(address, port_count: 48)
+  for number in [2, 21, 40] {
+    _ = ask(address, ["SPEED {number} 10G", "ADD {number} core"])
+  }
+
+  noted = "OK 0\nOK 1\nstep 1\nOK 1\nstep 2\n"
+  core = "bundle core 10G 2 21 25 40"
+  for _ in 0..50 {
+    replies = send_and_shut(address, "BEGIN\nSPEED 25 10G\nADD 25 core\nCOMMIT\n")
+    if replies != "{noted}OK 2\nport 25 10G core\n{core}\n" { panic("a batch's replies are wrong") }
+    _ = ask(address, ["REMOVE 25 core"])
+  }
+
+  if send_and_shut(address, "SPEED 20-22 25G\n") != "ERR bundled port 21 is in core\n" {
+    panic("a range with a bundled port wasn't refused")
+  }
+
+  if run_readme_script(address).status is not :exited(0) or ask(address, ["BUNDLES"]) != [core] {
+    panic("the script didn't make its batch")
+  }
+
+  // Port 25 is now in core, so its batch is refused.
+  refused = run_readme_script(address)
+  if refused.status is not :exited(1) or not refused.error.starts_with("COMMIT: ERR bundled ") {
+    panic("the script didn't report a refusal")
+  }
+
+  _ = exec.stop(running, :term, 30s)
+}
