@@ -250,6 +250,11 @@ What's picked for a reply:
   ports that are in no bundle. Each shows the chassis as it stood at one moment, and changes nothing.
 - Ports come in order of number, and bundles in order of name. The n of `OK n` counts them.
 
+Stops and exit codes:
+- Serving only ends in success once Stet's `server/state_machine` has said that it saved a snapshot.
+- If a start has opened its data and then fails to set the number of ports, the error is one for exit
+  code 1 or 2, and never for 3 or 4.
+
 ### Where the proofs stop
 These jobs are only tested. A slip in one could break a rule above as a client sees it.
 
@@ -265,6 +270,9 @@ These jobs are only tested. A slip in one could break a rule above as a client s
 - **Writing a reply.** It isn't proved that each port and bundle that's picked gets its line, with
   the right words, or that the reply is sent. Each reason for a refusal is proved to be written with
   its own code, but not that a client's `ERR` is one that the rules gave.
+- **Stopping.** It isn't proved that every stop goes by way of that snapshot, that nothing is logged
+  after it, or that the next release accepts it. Nor is it proved that the program exits with its
+  error's code, or which code a start gets if it can't open its data.
 
 ## What's checked as it runs
 - A saved chassis is checked as it's loaded, for one speed and at most eight ports in each bundle,
@@ -287,6 +295,14 @@ These jobs are only tested. A slip in one could break a rule above as a client s
   running server is compared with the model on generated restarts.
 - That a start is refused with another server's data or address, or by a new release after a crash.
   A start whose address is taken leaves the number of ports alone.
+- That after exit code 0 the next release starts with every confirmed change, and that a stop that
+  fails loses none. Stops are tried under simulated faults, with a disk that breaks at each write, and
+  during a start. The next release in those tests is the same code under another build's name.
+- That a start exits with 1 if it gives up on a full or failing disk.
+- That SIGHUP changes no reply or exit code, and that the built server carries on with a closed
+  terminal, a closed pipe or a full disk for its output.
+- What a start does with a damaged or shortened log, and with `DATA_NEW_RULES=1`.
+- The script above, and a client that closes only its sending side.
 - The limits on a connection: 1,024 bytes in a line, ten minutes of silence, and `busy` when the
   server has run out of file descriptors.
 - That the built server copes with 4,096 ports, a range of all of them, batches of 1,000 steps, 64
