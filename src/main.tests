@@ -215,6 +215,24 @@ test "a start names the lowest port that's in its way, and works once that's cle
   })
 }
 
+test "a start with a wrong flag or too few ports exits with 2, and leaves the chassis alone" {
+  with_48_ports_in_use(() => {
+    _ = send("before", "ADD 2 core\nSPEED 25 10G\nADD 25 core")
+    _ = send("before", "BUNDLE-SPEED lab 25G\nSPEED 12 25G\nADD 12 lab\nSPEED 26 40G")
+    _ = send("before", "ADD 23 spare\nADD 24 spare\nADD 30 po2\nADD 31 po10")
+    send_sigterm()
+    for ports in [0, 4_097] { expect refused_start(ports).contains("--ports") }
+    expect run_command("--listen 127.0.0.1:8090 --ports 48").exit_code == 2
+    expect refused_start(ports: 25).contains("--ports is 25, but port 26 is at 40G.")
+
+    start(arguments(ports: 48))
+    expect send("after", "BUNDLES")
+      == "OK 6\nbundle core 10G 2 21 25 40\nbundle lab 25G 11 12\nbundle po10 1G 31\n"
+        + "bundle po2 1G 30\nbundle spare 1G 23 24\n{uplink}"
+    expect send("after", "FREE").starts_with("OK 30\n")
+  })
+}
+
 test "a port that has left its bundle can be dropped, unless it kept a higher speed" {
   with_server(ports: 3, () => {
     _ = send(
@@ -255,6 +273,16 @@ test "bundles are listed by name, and their ports are no longer free" {
   })
 }
 
+test "names are listed in order of their characters" {
+  with_three_bundles(() => {
+    _ = send("ann", "ADD 23 spare")
+    expect send("ann", "ADD 30 po2") == "OK 2\nport 30 1G po2\nbundle po2 1G 30"
+    expect send("ann", "ADD 31 Po10") == "OK 2\nport 31 1G po10\nbundle po10 1G 31"
+    expect send("bo", "BUNDLES").lines()[1..].map(line => line.words().list()[1]).join(" ")
+      == "core lab po10 po2 spare uplink"
+  })
+}
+
 test "the listings show a chassis of any size as it is" (one: PortNumber, other: PortNumber) {
   (bundled, size) = (min(one, other), max(one, other))
   with_server(ports: size, () => {
@@ -278,6 +306,15 @@ test "a port can't join a bundle of another speed" {
     _ = send("ann", "ADD 1 uplink\nSPEED 2 10G")
     expect send("ann", "ADD 2 uplink") == "ERR speed_mismatch the port is 10G and the bundle is 1G"
     expect send("ann", "FREE") == "OK 1\nport 2 10G -"
+  })
+}
+
+test "a change that could be refused for several reasons is given the first" {
+  with_three_bundles(() => {
+    _ = send("ann", "ADD 2 core")
+    expect send_in_vain("ann", "ADD 12 uplink") == "ERR bundle_full uplink already has 8 ports"
+    expect send_in_vain("ann", "ADD 2 uplink") == "ERR bundled port 2 is in core"
+    expect send_in_vain("ann", "REMOVE 26 nowhere") == "ERR not_a_member port 26 isn't in nowhere"
   })
 }
 
@@ -395,6 +432,25 @@ test "a full bundle can swap a port only if the removal comes first" {
       == "ERR bundle_full step 1: uplink already has 8 ports"
     expect commit("ann", ["REMOVE 1 uplink", "ADD 10 uplink"])
       == "OK 3\nport 1 1G -\nport 10 1G uplink\nbundle uplink 1G 3 4 5 6 7 8 9 10"
+  })
+}
+
+test "a batch can end a bundle, set a range over its old port, and start it again" {
+  with_three_bundles(() => {
+    _ = send("ann", "ADD 1 lab\nSPEED 12-13 10G")
+    steps = ["REMOVE 1 lab", "REMOVE 11 lab", "SPEED 11-13 25G", "ADD 11 lab", "ADD 12 lab"]
+    expect commit("ann", steps)
+      == "OK 5\nport 1 1G -\nport 11 25G lab\nport 12 25G lab\nport 13 25G -\nbundle lab 25G 11 12"
+  })
+}
+
+test "a bundle that ends inside a batch is shown as ended, and later steps can't use it" {
+  with_server(ports: 48, () => {
+    _ = send("ann", "ADD 23 spare\nADD 24 spare")
+    expect commit("ann", ["ADD 26 brief", "BUNDLE-SPEED brief 40G", "REMOVE 26 brief"])
+      == "OK 2\nport 26 40G -\nbundle brief -"
+    expect commit("ann", ["REMOVE 23 spare", "REMOVE 24 spare", "BUNDLE-SPEED spare 5G"])
+      == "ERR no_such_bundle step 3: no port is in spare"
   })
 }
 
@@ -737,6 +793,22 @@ test "a malformed request is told why, changes nothing, and leaves the connectio
   )
   with_server(ports: 1, () => {
     expect send("ann", "{request}\nFREE") == "{reply}\nOK 1\nport 1 1G -"
+  })
+}
+
+test "a line with several mistakes is told of its first malformed word" {
+  with_server(ports: 48, () => {
+    _ = send("ann", "ADD 2 core")
+    for (request, code) in [
+      ("SPEED 0 3G", "bad_port"),
+      ("SPEED 15-13 3G", "bad_port"),
+      ("ADD 0 9x", "bad_port"),
+      ("BUNDLE-SPEED 9x 3G", "bad_name"),
+      ("SPEED 49 3G", "bad_speed"),
+      ("SPEED 2 3G", "bad_speed"),
+    ] {
+      expect codes("ann", [request]) == "ERR {code}"
+    }
   })
 }
 
