@@ -9,7 +9,7 @@ import server/scenarios {
   run_command, send_sigterm, set_disk_fault, start, start_build, start_command, wait, write_bytes,
   write_file,
 }
-import ./model { Line, Model, Session, Step }
+import ./model { Line, Model, Session, SingleRequest, Step }
 
 with scenarios
 
@@ -851,29 +851,29 @@ test "a shutdown doesn't wait for an idle client" {
 
 // ## Against the model
 
-// Sends the steps together, and then lists the whole chassis.
-fn expect_model_replies(connection: Str, edit plain: Model, steps: List<Step>) {
-  script = steps + [Step.bundles, Step.free]
-  expected = script.map(step => plain.reply_to(step))
-  expect send(connection, script.map(step => step.line()).join("\n")) == expected.join("\n")
+// Sends the requests together, and then lists the whole chassis.
+fn expect_model_replies(connection: Str, edit plain: Model, requests: List<SingleRequest>) {
+  script = requests + [SingleRequest.bundles, SingleRequest.free]
+  expected = script.map(request => plain.reply_to(request))
+  expect send(connection, script.map(request => request.text()).join("\n")) == expected.join("\n")
 }
 
-test "the server gives the model's replies" (filled: model.Number, steps: List<Step>) {
+test "the server gives the model's replies" (filled: model.Number, requests: List<SingleRequest>) {
   var plain = Model {}
   with_server(model.port_count, () => {
-    expect_model_replies("ann", edit plain, model.filling_steps(filled) + steps)
+    expect_model_replies("ann", edit plain, model.filling_requests(filled) + requests)
   })
 }
 
 test "the server gives the model's replies across a restart" (
-  before: List<Step>,
+  before: List<SingleRequest>,
   how: Stop,
   grows: Bool,
-  after: List<Step>,
+  after: List<SingleRequest>,
 ) {
   var plain = Model {}
   with_server(model.port_count, () => {
-    expect_model_replies("before", edit plain, model.filling_steps(4) + before)
+    expect_model_replies("before", edit plain, model.filling_requests(4) + before)
     stop(how)
     if grows { _ = plain.start_with(model.port_count + 1) }
     start(arguments(plain.last_port))
@@ -882,7 +882,7 @@ test "the server gives the model's replies across a restart" (
 }
 
 // Some requests, and then a restart.
-data Round { steps: List<Step>, how: Stop, ports: model.Number }
+data Round { requests: List<SingleRequest>, how: Stop, ports: model.Number }
 
 test "each start gets the ports that it asks for, unless one in use would be dropped" (
   rounds: [Round; 3],
@@ -890,7 +890,7 @@ test "each start gets the ports that it asks for, unless one in use would be dro
   var plain = Model {}
   with_server(model.port_count, () => {
     for at, round in rounds {
-      expect_model_replies("round-{at}", edit plain, round.steps)
+      expect_model_replies("round-{at}", edit plain, round.requests)
       stop(round.how)
 
       saved = plain.last_port
@@ -927,7 +927,7 @@ test "two clients who take turns get the model's replies, in batches and out of 
 ) {
   var plain = Model {}, sessions = [Session {}, Session {}]
   with_server(model.port_count, () => {
-    expect_model_replies("setup", edit plain, model.filling_steps(7))
+    expect_model_replies("setup", edit plain, model.filling_requests(7))
     opening: List<(Bool, Line)> = [(false, :begin)]
     closing: List<(Bool, Line)> = [(false, :commit), (true, :commit)]
     for (is_second, line) in opening + turns + closing {
@@ -942,14 +942,14 @@ test "two clients who take turns get the model's replies, in batches and out of 
 // Few long batches would be accepted by chance, so the steps that would be refused are left out.
 test "a long batch does what its changes would singly, or nothing if one more step is refused" (
   filled: model.Number,
-  candidates: [Step; 24],
+  candidates: [SingleRequest; 24],
   last: Line,
   how: Stop,
 ) {
-  var plain = Model {}, session = Session {}, steps = List<Line>()
+  var plain = Model {}, session = Session {}, steps = List<Step>()
   with_server(model.port_count, () => {
-    expect_model_replies("setup", edit plain, model.filling_steps(filled))
-    for step in candidates.map(candidate => Line.request(candidate)) {
+    expect_model_replies("setup", edit plain, model.filling_requests(filled))
+    for step in candidates.map(candidate => Line.single(candidate)) {
       if step.is_step() and plain.outcome_of(steps + [step]).1.starts_with("OK") {
         steps.push(step)
       }
@@ -957,7 +957,9 @@ test "a long batch does what its changes would singly, or nothing if one more st
 
     after = plain.outcome_of(steps).0
     steps.append(model.Name.all.map(name => after.true_expectation(name)))
-    script = [Line.begin] + steps + [Line.check, last, Line.check, Line.commit]
+    var script: List<Line> = [:begin]
+    script.extend(steps)
+    script.append([Line.check, last, Line.check, Line.commit])
     expect_session_replies("ann", edit plain, edit session, script)
     expect_model_replies("bo", edit plain, [])
 
@@ -967,24 +969,30 @@ test "a long batch does what its changes would singly, or nothing if one more st
   })
 }
 
-type History = List<Call<Step, Text>>
+type History = List<Call<SingleRequest, Text>>
 
 // Leaves one place in uplink, and returns a model in the same state.
 fn nearly_fill_uplink() -> Model {
   var plain = Model {}
-  for step in model.filling_steps(7) { expect send("setup", step.line()) == plain.reply_to(step) }
+  for request in model.filling_requests(7) {
+    expect send("setup", request.text()) == plain.reply_to(request)
+  }
+
   plain
 }
 
-// Takes the steps one after another on the named connection, and records when each began and ended.
-fn run_client(connection: Str, steps: [Step]) -> History {
+// Takes the requests one after another on the named connection, and records when each began and
+// ended.
+fn run_client(connection: Str, requests: [SingleRequest]) -> History {
   timing = Timing { gaps: [0s, 0s, 1ms, 150ms] }
-  steps.map(step => concurrency_check.call(step, timing, _ => send(connection, step.line())))
+  requests.map(
+    request => concurrency_check.call(request, timing, _ => send(connection, request.text()))
+  )
 }
 
 // Returns none if the model gives the same replies in some order, and otherwise a call that it
 // can't.
-fn first_unexplained(first: Model, histories: List<History>) -> Call<Step, Text>? {
+fn first_unexplained(first: Model, histories: List<History>) -> Call<SingleRequest, Text>? {
   concurrency_check.find_violation(
     first,
     concurrency_check.merge(histories),
@@ -998,11 +1006,11 @@ test "the replies to clients who act at once are those of some serial order" {
     var histories = simulate(only: [], () => {
       tasks.map_index(
         4,
-        i => run_client("client-{i}", List.filled_by(4, _ => model.contested_step())),
+        i => run_client("client-{i}", List.filled_by(4, _ => model.contested_request())),
       )
     })
 
-    histories.push(run_client("operator", [Step.bundles, Step.free]))
+    histories.push(run_client("operator", [SingleRequest.bundles, SingleRequest.free]))
     expect first_unexplained(first, histories) is none
   })
 }
@@ -1024,8 +1032,8 @@ test "a range that races with an ADD is set whole before it, or refused whole af
 // so it's the one whose reply and timing are recorded.
 type Exchanges = List<Call<List<Line>, Text>>
 
-fn as_batch(steps: [Step], ending: Line) -> List<Line> {
-  [Line.begin] + steps.map(step => Line.request(step)) + [ending]
+fn as_batch(requests: [SingleRequest], ending: Line) -> List<Line> {
+  [Line.begin] + requests.map(request => Line.single(request)) + [ending]
 }
 
 // Sends all but the last line, and returns that one.
@@ -1037,10 +1045,10 @@ fn prepare(connection: Str, exchange: [Line]) -> Text {
 
 // Adds a last look at the chassis, and says whether the model gives every reply in some order.
 fn are_explained(first: Model, take histories: List<Exchanges>) -> Bool {
-  for step in [Step.bundles, Step.free] {
-    exchange = [Line.request(step)] + List<Line>()
+  for request in [SingleRequest.bundles, SingleRequest.free] {
+    exchange = [Line.single(request)] + List<Line>()
     histories.push([
-      concurrency_check.call(exchange, Timing {}, _ => send("operator", step.line())),
+      concurrency_check.call(exchange, Timing {}, _ => send("operator", request.text())),
     ])
   }
 
@@ -1059,10 +1067,18 @@ fn are_explained(first: Model, take histories: List<Exchanges>) -> Bool {
 fn contested_exchange() -> List<Line> {
   number: model.Number = 7 + Sim.below(2)
   ending = sim.one_of([Line.commit, Line.commit, Line.check])
-  to_core: List<Step> = [:remove(number, :uplink), :speed(number, :fast), :add(number, :core)]
-  to_uplink: List<Step> = [:remove(number, :core), :speed(number, :slow), :add(number, :uplink)]
-  swap: List<Step> = [:remove(7, :uplink), :add(8, :uplink)]
-  if Sim.below(3) == 0 { return [:request(model.contested_step())] }
+  to_core: List<SingleRequest> = [
+    :remove(number, :uplink),
+    :speed(number, :fast),
+    :add(number, :core),
+  ]
+  to_uplink: List<SingleRequest> = [
+    :remove(number, :core),
+    :speed(number, :slow),
+    :add(number, :uplink),
+  ]
+  swap: List<SingleRequest> = [:remove(7, :uplink), :add(8, :uplink)]
+  if Sim.below(3) == 0 { return [:single(model.contested_request())] }
 
   var exchange = as_batch(sim.one_of([to_core, to_uplink, swap]), ending)
   if Sim.below(3) == 0 { exchange.insert(1, :expect_port(9, :slow, none)) }
@@ -1163,17 +1179,17 @@ test "a listing shows no change that a power failure then undoes" {
   })
 }
 
-// Like run_client, but a step may have no result. Each uses a new connection, since a fault may
+// Like run_client, but a request may have no result. Each uses a new connection, since a fault may
 // have ended the last.
-fn run_client_through_faults(name: Str, steps: [Step]) -> History {
+fn run_client_through_faults(name: Str, requests: [SingleRequest]) -> History {
   var history: History = []
-  for at, step in steps {
-    call = concurrency_check.call_or_unknown(step, Timing {}, _ => {
-      reply = send("{name}-{at}", step.line())
+  for at, request in requests {
+    call = concurrency_check.call_or_unknown(request, Timing {}, _ => {
+      reply = send("{name}-{at}", request.text())
       if reply.is_empty() or reply.starts_with("ERR unconfirmed ") { none } else { reply }
     })
 
-    // A step that's said to have changed nothing is left out, so it can't explain a later reply.
+    // A request that's said to have changed nothing is left out, so it can't explain a later reply.
     if call.result?.starts_with("ERR unavailable ") != true { history.push(call) }
   }
 
@@ -1184,7 +1200,7 @@ fn run_client_through_faults(name: Str, steps: [Step]) -> History {
 test "whatever fails, a change is made whole or not at all, and a confirmed one is kept" {
   with_server(model.port_count, () => {
     first = nearly_fill_uplink()
-    scripts: List<List<Step>> = [
+    scripts: List<List<SingleRequest>> = [
       [:bundle_speed(:uplink, :fast), :remove(1, :uplink)],
       [:add(8, :uplink), :bundles, :speed(9, :fast)],
     ]
@@ -1193,17 +1209,17 @@ test "whatever fails, a change is made whole or not at all, and a confirmed one 
     })
 
     // A failed sync can spoil the writes that follow it, so make one more before the power fails.
-    histories.push(run_client("later", [Step.add(10, :core)]))
+    histories.push(run_client("later", [SingleRequest.add(10, :core)]))
     power_loss()
     start([])
-    histories.push(run_client("operator", [Step.bundles, Step.free]))
+    histories.push(run_client("operator", [SingleRequest.bundles, SingleRequest.free]))
     expect first_unexplained(first, histories) is none
   })
 }
 
 test "whatever fails, a range is set whole or not at all, and a confirmed one is kept" {
   with_server(model.port_count, () => {
-    scripts: List<List<Step>> = [
+    scripts: List<List<SingleRequest>> = [
       [:range_speed(1, 6, :fast), :range_speed(3, 9, :slow)],
       [:add(8, :core), :free, :range_speed(9, 10, :fast)],
     ]
@@ -1212,10 +1228,10 @@ test "whatever fails, a range is set whole or not at all, and a confirmed one is
     })
 
     // A failed sync can spoil the writes that follow it, so make one more before the power fails.
-    histories.push(run_client("later", [Step.add(7, :uplink)]))
+    histories.push(run_client("later", [SingleRequest.add(7, :uplink)]))
     power_loss()
     start([])
-    histories.push(run_client("operator", [Step.bundles, Step.free]))
+    histories.push(run_client("operator", [SingleRequest.bundles, SingleRequest.free]))
     expect first_unexplained(Model {}, histories) is none
   })
 }
@@ -1385,17 +1401,20 @@ fn start_after(exit_code: Int?, ports: Int) {
 
 test "whatever fails during a stop, nothing confirmed is lost, and 0 lets the next release start" {
   with_server(model.port_count, () => {
-    before = run_client("before", [Step.add(1, :uplink)])
+    before = run_client("before", [SingleRequest.add(1, :uplink)])
     since = checkpoint()
     (during, _) = simulate(() => {
-      tasks.all(() => run_client_through_faults("ann", [Step.add(2, :uplink)]), send_sigterm)
+      tasks.all(
+        () => run_client_through_faults("ann", [SingleRequest.add(2, :uplink)]),
+        send_sigterm,
+      )
     })
 
     // If a crash came first, the simulation has started the server again.
     exit_code = if program_is_running() { none } else { since.exit_codes().last() }
     power_loss()
     start_after(exit_code, model.port_count)
-    after = run_client("operator", [Step.bundles, Step.free])
+    after = run_client("operator", [SingleRequest.bundles, SingleRequest.free])
     expect first_unexplained(Model {}, [before, during, after]) is none
   })
 }

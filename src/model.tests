@@ -13,7 +13,8 @@ pub table Rate | label: Str {
   fast         | "10G"
 }
 
-pub type Step =
+// A request that needs no batch.
+pub type SingleRequest =
   | speed(Number, Rate)
   | range_speed(Number, Number, Rate)  // The two ends are sent with the lower first.
   | add(Number, Name)
@@ -22,7 +23,7 @@ pub type Step =
   | bundles
   | free
 
-pub fn Step.line(self) -> Text {
+pub fn SingleRequest.text(self) -> Text {
   match self {
     :speed(number, rate) => "SPEED {number} {rate.label}"
     :range_speed(one, other, rate) => "SPEED {min(one, other)}-{max(one, other)} {rate.label}"
@@ -34,25 +35,25 @@ pub fn Step.line(self) -> Text {
   }
 }
 
-// Puts the first ports in uplink, since random steps would seldom fill a bundle.
-pub fn filling_steps(count: Number) -> List<Step> {
-  List.filled_by(count, at => Step.add(at + 1, :uplink))
+// Puts the first ports in uplink, since random requests would seldom fill a bundle.
+pub fn filling_requests(count: Number) -> List<SingleRequest> {
+  List.filled_by(count, at => SingleRequest.add(at + 1, :uplink))
 }
 
-// Picks a step that's likely to collide with others, once uplink has the first seven ports.
-pub fn contested_step() -> Step {
+// Picks a request that's likely to collide with others, once uplink has the first seven ports.
+pub fn contested_request() -> SingleRequest {
   number: Number = 7 + Sim.below(3)
   name = sim.one_of([Name.uplink, Name.uplink, Name.core])
   rate = sim.one_of(Rate.all)
   sim.one_of([
-    Step.speed(number, rate),
-    Step.range_speed(number, port_count, rate),
-    Step.add(number, name),
-    Step.add(number, name),
-    Step.remove(number, name),
-    Step.bundle_speed(name, rate),
-    Step.bundles,
-    Step.free,
+    SingleRequest.speed(number, rate),
+    SingleRequest.range_speed(number, port_count, rate),
+    SingleRequest.add(number, name),
+    SingleRequest.add(number, name),
+    SingleRequest.remove(number, name),
+    SingleRequest.bundle_speed(name, rate),
+    SingleRequest.bundles,
+    SingleRequest.free,
   ])
 }
 
@@ -81,17 +82,17 @@ pub fn Model.start_with(edit self, ports: Number) -> Text? {
   none
 }
 
-// Takes a step, and returns the reply that the server should give.
-pub fn Model.reply_to(edit self, step: Step) -> Text {
-  if step is :speed(number, _) | :add(number, _) | :remove(number, _) and number > @last_port {
+// Carries out a request, and returns the reply that the server should give.
+pub fn Model.reply_to(edit self, request: SingleRequest) -> Text {
+  if request is :speed(number, _) | :add(number, _) | :remove(number, _) and number > @last_port {
     return "ERR no_such_port the chassis has no port {number}"
   }
 
-  if step is :speed(number, _) | :add(number, _) and @owner(number) is some(owner) {
+  if request is :speed(number, _) | :add(number, _) and @owner(number) is some(owner) {
     return "ERR bundled port {number} is in {owner.name}"
   }
 
-  match step {
+  match request {
     :speed(number, rate) => {
       @free[number] = rate
       ok([@port_line(number)])
@@ -158,8 +159,9 @@ fn ok(lines: [Text]) -> Text { "OK {lines.size}" + lines.map(line => "\n{line}")
 
 // ## Batches
 
+// Any line that a client may send, in a batch or out of one.
 pub type Line =
-  | request(Step)
+  | single(SingleRequest)
   | expect_port(Number, Rate, Name?)
   | expect_bundle(Name, Rate, Set<Number>)
   | begin
@@ -171,7 +173,7 @@ pub type Line =
 
 pub fn Line.text(self) -> Text {
   match self {
-    :request(step) => step.line()
+    :single(request) => request.text()
     :expect_port(number, rate, name) => "EXPECT port {number} {rate.label} {name?.name else "-"}"
     :expect_bundle(name, rate, members) => {
       "EXPECT {group_line(name, rate, members.keys().first_items(8))}"
@@ -185,9 +187,12 @@ pub fn Line.text(self) -> Text {
   }
 }
 
+// A line that an open batch notes, to be run by its COMMIT.
+pub type Step = Line where it.is_step()
+
 pub fn Line.is_step(self) -> Bool {
   self is :expect_port(_, _, _) | :expect_bundle(_, _, _)
-    or (self is :request(step) and step is not :bundles | :free)
+    or (self is :single(request) and request is not :bundles | :free)
 }
 
 fn group_line(name: Name, rate: Rate, members: [Number]) -> Text {
@@ -196,12 +201,12 @@ fn group_line(name: Name, rate: Rate, members: [Number]) -> Text {
 }
 
 // What one connection has open. No test gives the model as many as 1,000 steps.
-pub data Session { is_open: Bool = false, is_spoiled: Bool = false, steps: List<Line> = [] }
+pub data Session { is_open: Bool = false, is_spoiled: Bool = false, steps: List<Step> = [] }
 
 // Takes a line from the session's connection, and returns the reply that the server should give.
 pub fn Model.reply_in(edit self, edit session: Session, line: Line) -> Text {
   was = copy session
-  if line is :request(step) and not (was.is_open and line.is_step()) { return @reply_to(step) }
+  if line is :single(request) and not (was.is_open and line.is_step()) { return @reply_to(request) }
   if line is :malformed_begin or (line is :malformed | :begin and was.is_open) {
     session = Session { is_open: true, is_spoiled: true }
   }
@@ -235,7 +240,7 @@ pub fn Model.reply_in(edit self, edit session: Session, line: Line) -> Text {
 }
 
 // Sends the steps singly to a copy of the model, and returns what a COMMIT should leave and reply.
-pub fn Model.outcome_of(self, steps: [Line]) -> (Model, Text) {
+pub fn Model.outcome_of(self, steps: [Step]) -> (Model, Text) {
   var after = copy self, shown = List<Text>()
   for at, step in steps {
     reply = after.reply_to_step(step)
@@ -258,13 +263,13 @@ pub fn Model.outcome_of(self, steps: [Line]) -> (Model, Text) {
   (after, ok(ports + bundles.sorted()))
 }
 
-fn Model.reply_to_step(edit self, line: Line) -> Text {
-  (expected, found) = match line {
-    :request(step) => return @reply_to(step)
+fn Model.reply_to_step(edit self, step: Step) -> Text {
+  (expected, found) = match step {
+    :single(request) => return @reply_to(request)
     :expect_port(number, _, _) if number > @last_port => {
       return "ERR no_such_port the chassis has no port {number}"
     }
-    :expect_port(number, _, _) => (line.text(), @port_line(number))
+    :expect_port(number, _, _) => (step.text(), @port_line(number))
     :expect_bundle(name, rate, members) => {
       sorted = members.keys().first_items(8).sorted()
       ("EXPECT {group_line(name, rate, sorted)}", @bundle_line(name))
