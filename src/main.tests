@@ -179,12 +179,10 @@ fn refused_start(ports: Int) -> Text {
   result.stderr
 }
 
-// The reply to FREE when just these ports are free, all at 1G.
-fn free_at_1g(numbers: [Int]) -> Text {
-  "OK {numbers.size}" + numbers.map(number => "\nport {number} 1G -").join("")
+// Both ends are included.
+fn port_numbers(first: Int, last: Int) -> List<Int> {
+  List.filled_by(last - first + 1, at => first + at)
 }
-
-fn numbers_up_to(last: Int) -> List<Int> { List.filled_by(last, at => at + 1) }
 
 test "a start names the lowest port that's in its way, and works once that's cleared" {
   bundles = "OK 2\nbundle edge 1G 40\nbundle uplink 1G 1"
@@ -200,7 +198,7 @@ test "a start names the lowest port that's in its way, and works once that's cle
     _ = send("second", "SPEED 48 1G")
     start(arguments(ports: 40))
     expect send("third", "BUNDLES") == bundles
-    expect send("third", "FREE") == free_at_1g(numbers_up_to(39)[1..])
+    expect send("third", "FREE") == "OK 38" + free_lines(port_numbers(2, 39), "1G")
 
     kill()
     expect refused_start(ports: 39).contains("--ports is 39, but port 40 is at 1G in edge.")
@@ -210,15 +208,15 @@ test "a start names the lowest port that's in its way, and works once that's cle
     start(arguments(ports: 96))
     expect send("fifth", "BUNDLES") == bundles
     expect send("fifth", "FREE")
-      == free_at_1g(numbers_up_to(96).filter(number => number != 1 and number != 40))
+      == "OK 94" + free_lines(port_numbers(2, 39) + port_numbers(41, 96), "1G")
     expect send("fifth", "SPEED 40 10G") == "ERR bundled port 40 is in edge"
   })
 }
 
 test "a start with a wrong flag or too few ports exits with 2, and leaves the chassis alone" {
-  with_48_ports_in_use(() => {
-    _ = send("before", "ADD 2 core\nSPEED 25 10G\nADD 25 core")
-    _ = send("before", "BUNDLE-SPEED lab 25G\nSPEED 12 25G\nADD 12 lab\nSPEED 26 40G")
+  with_three_bundles(ports: 48, () => {
+    _ = send("before", "ADD 2 core\nSPEED 21-22 10G\nADD 21 core\nSPEED 25 10G\nADD 25 core")
+    _ = send("before", "BUNDLE-SPEED lab 25G\nADD 12 lab\nSPEED 26 40G")
     _ = send("before", "ADD 23 spare\nADD 24 spare\nADD 30 po2\nADD 31 po10")
     send_sigterm()
     for ports in [0, 4_097] { expect refused_start(ports).contains("--ports") }
@@ -228,7 +226,7 @@ test "a start with a wrong flag or too few ports exits with 2, and leaves the ch
     start(arguments(ports: 48))
     expect send("after", "BUNDLES")
       == "OK 6\nbundle core 10G 2 21 25 40\nbundle lab 25G 11 12\nbundle po10 1G 31\n"
-        + "bundle po2 1G 30\nbundle spare 1G 23 24\n{uplink}"
+        + "bundle po2 1G 30\nbundle spare 1G 23 24\n{uplink_line}"
     expect send("after", "FREE").starts_with("OK 30\n")
   })
 }
@@ -274,7 +272,7 @@ test "bundles are listed by name, and their ports are no longer free" {
 }
 
 test "names are listed in order of their characters" {
-  with_three_bundles(() => {
+  with_three_bundles(ports: 48, () => {
     _ = send("ann", "ADD 23 spare")
     expect send("ann", "ADD 30 po2") == "OK 2\nport 30 1G po2\nbundle po2 1G 30"
     expect send("ann", "ADD 31 Po10") == "OK 2\nport 31 1G po10\nbundle po10 1G 31"
@@ -288,7 +286,8 @@ test "the listings show a chassis of any size as it is" (one: PortNumber, other:
   with_server(ports: size, () => {
     _ = send("ann", "ADD {bundled} edge")
     expect send("bo", "BUNDLES") == "OK 1\nbundle edge 1G {bundled}"
-    expect send("bo", "FREE") == free_at_1g(numbers_up_to(size).filter(number => number != bundled))
+    others = port_numbers(1, size).filter(number => number != bundled)
+    expect send("bo", "FREE") == "OK {size - 1}" + free_lines(others, "1G")
   })
 }
 
@@ -310,7 +309,7 @@ test "a port can't join a bundle of another speed" {
 }
 
 test "a change that could be refused for several reasons is given the first" {
-  with_three_bundles(() => {
+  with_three_bundles(ports: 48, () => {
     _ = send("ann", "ADD 2 core")
     expect send_in_vain("ann", "ADD 12 uplink") == "ERR bundle_full uplink already has 8 ports"
     expect send_in_vain("ann", "ADD 2 uplink") == "ERR bundled port 2 is in core"
@@ -436,7 +435,7 @@ test "a full bundle can swap a port only if the removal comes first" {
 }
 
 test "a batch can end a bundle, set a range over its old port, and start it again" {
-  with_three_bundles(() => {
+  with_three_bundles(ports: 48, () => {
     _ = send("ann", "ADD 1 lab\nSPEED 12-13 10G")
     steps = ["REMOVE 1 lab", "REMOVE 11 lab", "SPEED 11-13 25G", "ADD 11 lab", "ADD 12 lab"]
     expect commit("ann", steps)
@@ -639,19 +638,22 @@ test "an unknown command is told every command" {
 
 // ## Ranges
 
-// There are 96 ports. Ports 3 to 10 are in uplink, 11 is in lab, and 40 is in core, at 10G. Of the
-// free ones, 2 is at 10G and 12 at 25G.
-fn with_three_bundles(scene: fn()) {
-  with_server(ports: 96, () => {
-    for number in 3..=10 { _ = send("ann", "ADD {number} uplink") }
-    _ = send("ann", "ADD 11 lab\nSPEED 40 10G\nADD 40 core\nSPEED 2 10G\nSPEED 12 25G")
+// Port 40 is in core, at 10G. Port 11 is in lab, and 3 to 10 fill uplink. Of the free ports, 2 is
+// at 10G and 12 at 25G.
+fn with_three_bundles(ports: Int, scene: fn()) {
+  with_server(ports, () => {
+    for number in 3..=10 { _ = send("setup", "ADD {number} uplink") }
+    _ = send("setup", "ADD 11 lab\nSPEED 40 10G\nADD 40 core\nSPEED 2 10G\nSPEED 12 25G")
     scene()
   })
 }
 
+const core_line = "bundle core 10G 40"
+const uplink_line = "bundle uplink 1G 3 4 5 6 7 8 9 10"
+
 // The lines that show these ports as free and at this speed, each after a line ending.
-fn free_lines(first: Int, last: Int, speed: Str) -> Text {
-  numbers_up_to(last)[first - 1..].map(number => "\nport {number} {speed} -").join("")
+fn free_lines(numbers: [Int], speed: Str) -> Text {
+  numbers.map(number => "\nport {number} {speed} -").join("")
 }
 
 // Returns the reply to a request that has to leave the whole chassis as it was.
@@ -663,16 +665,17 @@ fn send_in_vain(connection: Str, request: Str) -> Text {
 }
 
 test "a range sets and shows each of its ports, whatever it ran at" {
-  with_three_bundles(() => {
+  with_three_bundles(ports: 96, () => {
     expect send("ann", "SPEED 13-15 10G") == "OK 3\nport 13 10G -\nport 14 10G -\nport 15 10G -"
-    expect send("bo", "FREE").contains("\nport 12 25G -{free_lines(13, 15, "10G")}\nport 16 1G -\n")
+    expect send("bo", "FREE")
+      .contains("\nport 12 25G -{free_lines([13, 14, 15], "10G")}\nport 16 1G -\n")
     expect send("ann", "SPEED 12-14 10G") == "OK 3\nport 12 10G -\nport 13 10G -\nport 14 10G -"
     expect send("ann", "speed 016-16 2.5g") == "OK 1\nport 16 2.5G -"
   })
 }
 
 test "a malformed range is told why, and changes nothing" {
-  with_three_bundles(() => {
+  with_three_bundles(ports: 96, () => {
     for range in ["13-", "-13", "0-2", "13-14-15", "90-4097"] {
       expect send_in_vain("ann", "SPEED {range} 1G")
         == "ERR bad_port a port is a number from 1 to 4096"
@@ -686,7 +689,7 @@ test "a malformed range is told why, and changes nothing" {
 }
 
 test "a range that runs past the end names the lowest port that's missing, and sets none" {
-  with_three_bundles(() => {
+  with_three_bundles(ports: 96, () => {
     for (range, missing) in [("95-99", 97), ("200-300", 200), ("1-97", 97)] {
       expect send_in_vain("ann", "SPEED {range} 40G")
         == "ERR no_such_port the chassis has no port {missing}"
@@ -695,7 +698,7 @@ test "a range that runs past the end names the lowest port that's missing, and s
 }
 
 test "a range can't set a bundled port, even with all of its bundle or to the speed that it has" {
-  with_three_bundles(() => {
+  with_three_bundles(ports: 96, () => {
     for (request, obstacle) in [
       ("SPEED 1-3 40G", "3 is in uplink"),
       ("SPEED 10-13 40G", "10 is in uplink"),
@@ -709,7 +712,7 @@ test "a range can't set a bundled port, even with all of its bundle or to the sp
 }
 
 test "a range is one step of a batch, and CHECK and COMMIT show each of its ports" {
-  with_three_bundles(() => {
+  with_three_bundles(ports: 96, () => {
     begin("ann", ["SPEED 20-22 10G", "ADD 21 core"])
     shown = "OK 4\nport 20 10G -\nport 21 10G core\nport 22 10G -\nbundle core 10G 21 40"
     expect send_in_vain("ann", "CHECK") == shown
@@ -718,7 +721,7 @@ test "a range is one step of a batch, and CHECK and COMMIT show each of its port
 }
 
 test "a range that's refused undoes its batch" {
-  with_three_bundles(() => {
+  with_three_bundles(ports: 96, () => {
     begin("ann", ["SPEED 30-31 5G", "SPEED 96-97 5G"])
     expect send_in_vain("ann", "COMMIT") == "ERR no_such_port step 2: the chassis has no port 97"
     begin("ann", ["ADD 31 lab", "SPEED 30-32 5G"])
@@ -727,16 +730,16 @@ test "a range that's refused undoes its batch" {
 }
 
 test "a line card's ports are set at once, kept through a kill, and put back to be dropped" {
-  with_three_bundles(() => {
+  with_three_bundles(ports: 96, () => {
     _ = commit("ann", ["SPEED 20-22 10G", "ADD 21 core"])
-    expect send("ann", "SPEED 49-96 25G") == "OK 48" + free_lines(49, 96, "25G")
+    expect send("ann", "SPEED 49-96 25G") == "OK 48" + free_lines(port_numbers(49, 96), "25G")
     stop(each(Stop.all))
     start([])
     free = send("second", "FREE")
     expect free.starts_with("OK 85\n")
-    expect free.ends_with("\nport 48 1G -" + free_lines(49, 96, "25G"))
+    expect free.ends_with("\nport 48 1G -" + free_lines(port_numbers(49, 96), "25G"))
 
-    expect send("second", "SPEED 49-96 1G") == "OK 48" + free_lines(49, 96, "1G")
+    expect send("second", "SPEED 49-96 1G") == "OK 48" + free_lines(port_numbers(49, 96), "1G")
     send_sigterm()
     start(arguments(ports: 48))
     expect send("third", "FREE").starts_with("OK 37\n")
@@ -1022,9 +1025,9 @@ test "a range that races with an ADD is set whole before it, or refused whole af
     })
 
     speed = if set.starts_with("OK") { "10G" } else { "1G" }
-    expect set == "OK 3" + free_lines(1, 3, "10G") or set == "ERR bundled port 3 is in lab"
+    expect set == "OK 3" + free_lines([1, 2, 3], "10G") or set == "ERR bundled port 3 is in lab"
     expect added == "OK 2\nport 3 {speed} lab\nbundle lab {speed} 3"
-    expect send("cy", "FREE") == "OK 2" + free_lines(1, 2, speed)
+    expect send("cy", "FREE") == "OK 2" + free_lines([1, 2], speed)
   })
 }
 
@@ -1353,24 +1356,10 @@ test "whatever fails during a start with too few ports, none is dropped" {
 
 // ## Stops and exit codes
 
-const core = "bundle core 10G 21 40"
-const uplink = "bundle uplink 1G 3 4 5 6 7 8 9 10"
-
-// There are 48 ports, with the bundles core and uplink, and port 11 in lab. Of the free ones, 2, 12
-// to 15, 20 and 22 are at 10G, and 16 is at 2.5G.
-fn with_48_ports_in_use(scene: fn()) {
-  with_server(ports: 48, () => {
-    for number in 3..=10 { _ = send("setup", "ADD {number} uplink") }
-    _ = send("setup", "SPEED 2 10G\nSPEED 12-15 10G\nSPEED 16 2.5G\nSPEED 20-22 10G\nSPEED 40 10G")
-    _ = send("setup", "ADD 11 lab\nADD 21 core\nADD 40 core")
-    start([])
-    scene()
-  })
-}
-
 test "a stop that can't save says so and exits with 1, and the next one makes up for it" {
-  bundles = "OK 3\n{core}\nbundle lab 1G 1 11\n{uplink}"
-  with_48_ports_in_use(() => {
+  bundles = "OK 3\n{core_line}\nbundle lab 1G 1 11\n{uplink_line}"
+  with_three_bundles(ports: 48, () => {
+    start([])  // This leaves a snapshot, so the log has only what follows.
     expect send("ann", "ADD 1 lab") == "OK 2\nport 1 1G lab\nbundle lab 1G 1 11"
     since = checkpoint()
     set_disk_fault(each(:full, :error))
@@ -1419,14 +1408,22 @@ test "whatever fails during a stop, nothing confirmed is lost, and 0 lets the ne
   })
 }
 
+// A fake disk fails only as often as it's told to, so this stands for every time.
+const failure_count = 1_000
+
 // Lets this many writes, syncs and other changes through, and then fails each with an I/O error.
 fn break_disk_after(changes: Int) {
-  main_host().edit_disk(disk => { disk.failing_changes = [changes] + List.filled(1_000, 0) })
+  // Each entry lets that many changes through, fails the next one, and is then removed.
+  plan = [changes] + List.filled(failure_count, 0)
+  main_host().edit_disk(disk => { disk.failing_changes = plan })
 }
 
-// Returns whether any change had failed.
+// Undoes break_disk_after, and returns whether any change had failed.
 fn mend_disk() -> Bool {
-  main_host().edit_disk(disk => replace(edit disk.failing_changes, []).size <= 1_000)
+  unused = main_host().edit_disk(disk => replace(edit disk.failing_changes, []))
+
+  // The plan had one entry more than this, and only a failure removes one.
+  unused.size <= failure_count
 }
 
 test "wherever the disk breaks in a stop, it exits with 1 or lets the next release start" {
@@ -1465,7 +1462,7 @@ test "a stop at any point in a start saves, and lets the next release start" {
 
 // Runs `f` while every write gets this error, though syncs and all else go on working.
 fn with_failing_writes(problem: system.FsError, f: fn()) {
-  for _ in 0..1_000 { Disk.write_at.answer_next(:failed(problem)) }
+  for _ in 0..failure_count { Disk.write_at.answer_next(:failed(problem)) }
   f()
 
   // This uses up the errors that are left.
@@ -1477,7 +1474,8 @@ fn with_failing_writes(problem: system.FsError, f: fn()) {
 }
 
 test "a start that can't save its new ports exits with 1, and a second server with 3" {
-  with_48_ports_in_use(() => {
+  with_three_bundles(ports: 48, () => {
+    start([])  // This leaves a snapshot, so the log has only what follows.
     _ = send("before", "ADD 1 lab\nADD 2 core")
     send_sigterm()
     with_failing_writes(each(:other, :full), () => {
@@ -1485,7 +1483,7 @@ test "a start that can't save its new ports exits with 1, and a second server wi
     })
 
     start(arguments(ports: 48))
-    expect send("after", "FREE").starts_with("OK 35\n")
+    expect send("after", "FREE").starts_with("OK 36\n")
     expect run_command("--listen 127.0.0.1:9000 --data data --ports 48").exit_code == 3
   })
 }
@@ -1521,7 +1519,7 @@ fn restart_as_process(ports: Int) -> scenarios.HostProcess {
 }
 
 test "SIGHUP leaves the server running, with its connections and their batches" {
-  with_48_ports_in_use(() => {
+  with_three_bundles(ports: 48, () => {
     server = restart_as_process(ports: 48)
     begin("ann", ["ADD 2 core"])
     for _ in 0..2 {
@@ -1529,8 +1527,8 @@ test "SIGHUP leaves the server running, with its connections and their batches" 
       expect server.wait_for_exit(1m) is none
     }
 
-    expect send("ann", "COMMIT") == "OK 2\nport 2 10G core\nbundle core 10G 2 21 40"
-    expect send("bo", "BUNDLES") == "OK 3\nbundle core 10G 2 21 40\nbundle lab 1G 11\n{uplink}"
+    expect send("ann", "COMMIT") == "OK 2\nport 2 10G core\nbundle core 10G 2 40"
+    expect send("bo", "BUNDLES") == "OK 3\nbundle core 10G 2 40\nbundle lab 1G 11\n{uplink_line}"
     server.signal(:int)
     expect server.wait_for_exit(1s) == 0
   })
@@ -1568,7 +1566,8 @@ test "no SIGHUP changes a reply or the exit code, from the start to the end of t
 
 // Confirms two changes, and kills the server. Each is a record that ends with the bundle's name.
 fn with_crashed_log(scene: fn(Text, List<u8>)) {
-  with_48_ports_in_use(() => {
+  with_three_bundles(ports: 48, () => {
+    start([])  // This leaves a snapshot, so the log has only what follows.
     _ = send("before", "ADD 23 spare")
     _ = send("before", "ADD 24 spare")
     kill()
@@ -1601,7 +1600,7 @@ fn with_bit_flipped(take log: List<u8>, record: Int) -> List<u8> {
 }
 
 fn bundles_with_spare(ports: Str) -> Text {
-  "OK 4\n{core}\nbundle lab 1G 11\nbundle spare 1G {ports}\n{uplink}"
+  "OK 4\n{core_line}\nbundle lab 1G 11\nbundle spare 1G {ports}\n{uplink_line}"
 }
 
 test "a damaged last record is dropped with a warning" {
