@@ -9,33 +9,76 @@ import server/scenarios {
   run_command, send_sigterm, set_disk_fault, start, start_build, start_command, wait, write_bytes,
   write_file,
 }
+import ./scenes/client {
+  begin, codes, commit, free_lines, no_batch, port_numbers, send, send_in_vain,
+}
 import ./model { Line, Model, Session, SingleRequest, Step }
 
 with scenarios
 
-fn arguments(ports: Int) -> List<Text> {
+// ## Beginning a scene
+
+pub fn arguments(ports: Int) -> List<Text> {
   ["--listen", "127.0.0.1:8090", "--data", "data", "--ports", "{ports}"]
 }
 
-fn with_server(ports: Int, scene: fn()) {
+pub fn with_server(ports: Int, scene: fn()) {
   scenarios.run(main, settings: arguments(ports).map(word => word[..]), scene)
 }
 
-// Sends a request on the named connection, which stays open. Returns the reply without its last
-// line ending, or an empty text if there wasn't one.
-fn send(connection: Str, request: Str) -> Text {
-  write_bytes(connection, "{request}\n", 10s).bytes().utf8_lossy().trim_suffix("\n")
+// The program is installed, but has never been started.
+pub fn without_server(scene: fn()) { scenarios.run(main, autostart: false, scene) }
+
+// Port 40 is in core, at 10G. Port 11 is in lab, and 3 to 10 fill uplink. Of the free ports, 2 is
+// at 10G and 12 at 25G.
+pub fn with_three_bundles(ports: Int, scene: fn()) {
+  with_server(ports, () => {
+    for number in 3..=10 { _ = send("setup", "ADD {number} uplink") }
+    _ = send("setup", "ADD 11 lab\nSPEED 40 10G\nADD 40 core\nSPEED 2 10G\nSPEED 12 25G")
+    scene()
+  })
 }
 
-type Stop = sigterm | kill | power_loss
+pub const core_line = "bundle core 10G 40"
+pub const uplink_line = "bundle uplink 1G 3 4 5 6 7 8 9 10"
 
-fn stop(how: Stop) {
+// ## Stopping and starting
+
+pub type Stop = sigterm | kill | power_loss
+
+pub fn stop(how: Stop) {
   match how {
     :sigterm => send_sigterm()
     :kill => kill()
     :power_loss => power_loss()
   }
 }
+
+// Starts the server, and returns the lines that it wrote to standard error.
+pub fn logged_start(ports: Int) -> List<Text> {
+  since = checkpoint()
+  start(arguments(ports))
+  since.log_lines()
+}
+
+// Makes a start that isn't expected to last, and waits for it to end.
+pub fn run_to_exit(ports: Int) -> scenarios.CommandResult {
+  run_command(arguments(ports).join(" "))
+}
+
+// Starts the server, which has to exit with 2. Returns what it wrote to standard error.
+pub fn refused_start(ports: Int) -> Text {
+  result = run_to_exit(ports)
+  expect result.exit_code == 2
+  result.stderr
+}
+
+// Starts the server as a process that can be sent any signal, and doesn't wait for it to listen.
+pub fn start_process(ports: Int) -> scenarios.HostProcess {
+  start_command(arguments(ports).join(" "))
+}
+
+// ## Starting
 
 fn port_count_lines(since: scenarios.Checkpoint) -> List<Text> {
   since.log_lines().filter(line => line.contains("number of ports"))
@@ -68,7 +111,7 @@ test "a restart can add ports, but can't drop one that's in a bundle" {
     expect send("grown", "ADD 3 uplink") == "OK 2\nport 3 1G uplink\nbundle uplink 1G 1 3"
     send_sigterm()
 
-    shrunk = run_command(arguments(ports: 2).join(" "))
+    shrunk = run_to_exit(ports: 2)
     expect shrunk.exit_code == 2
     expect shrunk.stderr.contains("--ports is 2, but port 3 is at 1G in uplink.")
 
@@ -123,7 +166,7 @@ test "a start that can't listen adds no ports to the chassis" {
     _ = send("before", "SPEED 1 10G")
     stop(each(Stop.all))
     start(["--listen", "127.0.0.1:8090", "--data", "other", "--ports", "1"])
-    expect run_command(arguments(ports: 20).join(" ")).exit_code == 1
+    expect run_to_exit(ports: 20).exit_code == 1
 
     since = checkpoint()
     start(arguments(ports: 2))
@@ -145,13 +188,6 @@ test "a first start that can't listen leaves the number of ports open" {
 
 // ## Changing the number of ports
 
-// Starts the server, and returns the lines that it wrote to standard error.
-fn logged_start(ports: Int) -> List<Text> {
-  since = checkpoint()
-  start(arguments(ports))
-  since.log_lines()
-}
-
 test "a mistaken --ports is shown at once, and can be put right" {
   with_server(ports: 48, () => {
     _ = send("before", "ADD 1 uplink\nSPEED 48 10G")
@@ -166,22 +202,10 @@ test "a mistaken --ports is shown at once, and can be put right" {
 }
 
 test "a first start says nothing of the number of ports" {
-  scenarios.run(main, autostart: false, () => {
+  without_server(() => {
     expect not logged_start(ports: 48).any(line => line.contains("48"))
     expect send("ann", "FREE").starts_with("OK 48\n")
   })
-}
-
-// Starts the server, which has to exit with 2. Returns what it wrote to standard error.
-fn refused_start(ports: Int) -> Text {
-  result = run_command(arguments(ports).join(" "))
-  expect result.exit_code == 2
-  result.stderr
-}
-
-// Both ends are included.
-fn port_numbers(first: Int, last: Int) -> List<Int> {
-  List.filled_by(last - first + 1, at => first + at)
 }
 
 test "a start names the lowest port that's in its way, and works once that's cleared" {
@@ -378,19 +402,6 @@ test "a port that's added during a change of speed is either changed too or refu
 
 // ## Batches
 
-const no_batch = "ERR no_batch no batch is open, so send BEGIN first"
-
-// Opens a batch, and checks that each step is only noted.
-fn begin(connection: Str, steps: [Str]) {
-  noted = List.filled_by(steps.size, at => "\nOK 1\nstep {at + 1}").join("")
-  expect send(connection, "BEGIN" + steps.map(step => "\n{step}").join("")) == "OK 0" + noted
-}
-
-fn commit(connection: Str, steps: [Str]) -> Text {
-  begin(connection, steps)
-  send(connection, "COMMIT")
-}
-
 // There are 96 ports. Port 1 is in uplink, and ports 2 and 40 are in core, at 10G.
 fn with_core_and_uplink(scene: fn()) {
   with_server(ports: 96, () => {
@@ -494,14 +505,6 @@ test "a batch is thrown away however its connection ends" {
     expect send("ann", "COMMIT") == no_batch
     expect send("ann", "FREE") == "OK 1\nport 1 1G -"
   })
-}
-
-// Sends the lines in one write, and returns the replies' lines without the errors' explanations.
-fn codes(connection: Str, lines: [Str]) -> Text {
-  send(connection, lines.join("\n"))
-    .lines()
-    .map(line => if line.starts_with("ERR ") { line.words().list()[..2].join(" ") } else { line })
-    .join(" / ")
 }
 
 test "a slip keeps the rest of a batch from running, even if it's in BEGIN" {
@@ -637,32 +640,6 @@ test "an unknown command is told every command" {
 }
 
 // ## Ranges
-
-// Port 40 is in core, at 10G. Port 11 is in lab, and 3 to 10 fill uplink. Of the free ports, 2 is
-// at 10G and 12 at 25G.
-fn with_three_bundles(ports: Int, scene: fn()) {
-  with_server(ports, () => {
-    for number in 3..=10 { _ = send("setup", "ADD {number} uplink") }
-    _ = send("setup", "ADD 11 lab\nSPEED 40 10G\nADD 40 core\nSPEED 2 10G\nSPEED 12 25G")
-    scene()
-  })
-}
-
-const core_line = "bundle core 10G 40"
-const uplink_line = "bundle uplink 1G 3 4 5 6 7 8 9 10"
-
-// The lines that show these ports as free and at this speed, each after a line ending.
-fn free_lines(numbers: [Int], speed: Str) -> Text {
-  numbers.map(number => "\nport {number} {speed} -").join("")
-}
-
-// Returns the reply to a request that has to leave the whole chassis as it was.
-fn send_in_vain(connection: Str, request: Str) -> Text {
-  before = send("operator", "BUNDLES\nFREE")
-  reply = send(connection, request)
-  expect send("operator", "BUNDLES\nFREE") == before
-  reply
-}
 
 test "a range sets and shows each of its ports, whatever it ran at" {
   with_three_bundles(ports: 96, () => {
@@ -1346,7 +1323,7 @@ test "whatever fails during a start with too few ports, none is dropped" {
   with_server(ports: 4, () => {
     _ = send("before", "SPEED 1 10G\nADD 3 uplink")
     stop(each(Stop.sigterm, Stop.kill))
-    simulate(() => { _ = run_command(arguments(ports: 2).join(" ")) })
+    simulate(() => { _ = run_to_exit(ports: 2) })
 
     expect not logged_start(ports: 4).any(line => line.contains("number of ports"))
     expect send("after", "BUNDLES") == "OK 1\nbundle uplink 1G 3"
@@ -1450,7 +1427,7 @@ test "a stop at any point in a start saves, and lets the next release start" {
     _ = send("before", "ADD 1 uplink")
     stop(how)
     set_disk_fault(:slow(100ms))
-    server = start_command(arguments(ports).join(" "))
+    server = start_process(ports)
     wait(50ms + 100ms * each(0..12))
     server.signal(each(:term, :int))
     expect server.wait_for_exit(1m) == 0
@@ -1478,9 +1455,7 @@ test "a start that can't save its new ports exits with 1, and a second server wi
     start([])  // This leaves a snapshot, so the log has only what follows.
     _ = send("before", "ADD 1 lab\nADD 2 core")
     send_sigterm()
-    with_failing_writes(each(:other, :full), () => {
-      expect run_command(arguments(ports: 96).join(" ")).exit_code == 1
-    })
+    with_failing_writes(each(:other, :full), () => { expect run_to_exit(ports: 96).exit_code == 1 })
 
     start(arguments(ports: 48))
     expect send("after", "FREE").starts_with("OK 36\n")
@@ -1495,7 +1470,7 @@ test "however and whenever writes begin to fail, a start that gives up exits wit
     _ = send("before", "ADD 1 uplink")
     stop(how)
     set_disk_fault(:slow(100ms))
-    server = start_command(arguments(ports).join(" "))
+    server = start_process(ports)
     wait(50ms + 100ms * each(0..12))
     with_failing_writes(problem, () => {
       exit_code = server.wait_for_exit(10s)
@@ -1513,7 +1488,7 @@ test "however and whenever writes begin to fail, a start that gives up exits wit
 // Starts the server again, as a process that can be sent any signal.
 fn restart_as_process(ports: Int) -> scenarios.HostProcess {
   send_sigterm()
-  server = start_command(arguments(ports).join(" "))
+  server = start_process(ports)
   expect becomes_true(1s, () => server.stdout() == "listening on 127.0.0.1:8090\n")
   server
 }
@@ -1542,7 +1517,7 @@ test "no SIGHUP changes a reply or the exit code, from the start to the end of t
   with_server(model.port_count, () => {
     send_sigterm()
     set_disk_fault(:slow(10ms))
-    server = start_command(arguments(model.port_count).join(" "))
+    server = start_process(model.port_count)
     tasks.cancel_when(
       () => {
         wait(1s)
@@ -1615,14 +1590,14 @@ test "a damaged last record is dropped with a warning" {
 test "damage to an earlier record stops a start with 4" {
   with_crashed_log((file, log) => {
     write_file(file, with_bit_flipped(without_last_mark(log), record: 0))
-    expect run_command(arguments(ports: 48).join(" ")).exit_code == 4
+    expect run_to_exit(ports: 48).exit_code == 4
   })
 }
 
 test "damage to the last change stops a start too, if the crash came well after it" {
   with_crashed_log((file, log) => {
     write_file(file, with_bit_flipped(log, record: 1))
-    expect run_command(arguments(ports: 48).join(" ")).exit_code == 4
+    expect run_to_exit(ports: 48).exit_code == 4
   })
 }
 
