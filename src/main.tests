@@ -1,5 +1,4 @@
 // These tests run the real main on a simulated network, disk and clock.
-import concurrency_check { Call, Timing }
 import io
 import sim
 import system
@@ -11,6 +10,10 @@ import server/scenarios {
 }
 import ./scenes/client {
   begin, codes, commit, free_lines, no_batch, port_numbers, send, send_in_vain,
+}
+import ./scenes/compare {
+  Exchange, as_batch, expect_model_replies, expect_serial_order, expect_serial_order_through_faults,
+  expect_session_replies, fill_uplink, run_client, run_client_through_faults, singly,
 }
 import ./model { Line, Model, Session, SingleRequest, Step }
 
@@ -831,13 +834,6 @@ test "a shutdown doesn't wait for an idle client" {
 
 // ## Against the model
 
-// Sends the requests together, and then lists the whole chassis.
-fn expect_model_replies(connection: Str, edit plain: Model, requests: List<SingleRequest>) {
-  script = requests + [SingleRequest.bundles, SingleRequest.free]
-  expected = script.map(request => plain.reply_to(request))
-  expect send(connection, script.map(request => request.text()).join("\n")) == expected.join("\n")
-}
-
 test "the server gives the model's replies" (filled: model.Number, requests: List<SingleRequest>) {
   var plain = Model {}
   with_server(model.port_count, () => {
@@ -892,22 +888,11 @@ test "each start gets the ports that it asks for, unless one in use would be dro
   })
 }
 
-fn expect_session_replies(
-  connection: Str,
-  edit plain: Model,
-  edit session: Session,
-  lines: [Line],
-) {
-  expected = lines.map(line => plain.reply_in(edit session, line))
-  expect send(connection, lines.map(line => line.text()).join("\n")) == expected.join("\n")
-}
-
 test "two clients who take turns get the model's replies, in batches and out of them" (
   turns: List<(Bool, Line)>,
 ) {
-  var plain = Model {}, sessions = [Session {}, Session {}]
   with_server(model.port_count, () => {
-    expect_model_replies("setup", edit plain, model.filling_requests(7))
+    var plain = fill_uplink(7), sessions = [Session {}, Session {}]
     opening: List<(Bool, Line)> = [(false, :begin)]
     closing: List<(Bool, Line)> = [(false, :commit), (true, :commit)]
     for (is_second, line) in opening + turns + closing {
@@ -926,9 +911,8 @@ test "a long batch does what its changes would singly, or nothing if one more st
   last: Line,
   how: Stop,
 ) {
-  var plain = Model {}, session = Session {}, steps = List<Step>()
   with_server(model.port_count, () => {
-    expect_model_replies("setup", edit plain, model.filling_requests(filled))
+    var plain = fill_uplink(filled), session = Session {}, steps = List<Step>()
     for step in candidates.map(candidate => Line.single(candidate)) {
       if step.is_step() and plain.outcome_of(steps + [step]).1.starts_with("OK") {
         steps.push(step)
@@ -949,49 +933,16 @@ test "a long batch does what its changes would singly, or nothing if one more st
   })
 }
 
-type History = List<Call<SingleRequest, Text>>
-
-// Leaves one place in uplink, and returns a model in the same state.
-fn nearly_fill_uplink() -> Model {
-  var plain = Model {}
-  for request in model.filling_requests(7) {
-    expect send("setup", request.text()) == plain.reply_to(request)
-  }
-
-  plain
-}
-
-// Takes the requests one after another on the named connection, and records when each began and
-// ended.
-fn run_client(connection: Str, requests: [SingleRequest]) -> History {
-  timing = Timing { gaps: [0s, 0s, 1ms, 150ms] }
-  requests.map(
-    request => concurrency_check.call(request, timing, _ => send(connection, request.text()))
-  )
-}
-
-// Returns none if the model gives the same replies in some order, and otherwise a call that it
-// can't.
-fn first_unexplained(first: Model, histories: List<History>) -> Call<SingleRequest, Text>? {
-  concurrency_check.find_violation(
-    first,
-    concurrency_check.merge(histories),
-    (edit plain, call) => plain.reply_to(call.request) == call.result,
-  )
-}
-
 test "the replies to clients who act at once are those of some serial order" {
   with_server(model.port_count, () => {
-    first = nearly_fill_uplink()
-    var histories = simulate(only: [], () => {
-      tasks.map_index(
-        4,
-        i => run_client("client-{i}", List.filled_by(4, _ => model.contested_request())),
-      )
+    first = fill_uplink(7)
+    histories = simulate(only: [], () => {
+      tasks.map_index(4, i => {
+        run_client("client-{i}", singly(List.filled_by(4, _ => model.contested_request())))
+      })
     })
 
-    histories.push(run_client("operator", [SingleRequest.bundles, SingleRequest.free]))
-    expect first_unexplained(first, histories) is none
+    expect_serial_order(first, histories)
   })
 }
 
@@ -1008,43 +959,8 @@ test "a range that races with an ADD is set whole before it, or refused whole af
   })
 }
 
-// An exchange is some lines that a connection sends. Only the last may read or change the chassis,
-// so it's the one whose reply and timing are recorded.
-type Exchanges = List<Call<List<Line>, Text>>
-
-fn as_batch(requests: [SingleRequest], ending: Line) -> List<Line> {
-  [Line.begin] + requests.map(request => Line.single(request)) + [ending]
-}
-
-// Sends all but the last line, and returns that one.
-fn prepare(connection: Str, exchange: [Line]) -> Text {
-  texts = exchange.map(line => line.text())
-  if texts.size > 1 { _ = send(connection, texts[..texts.size - 1].join("\n")) }
-  texts[texts.size - 1]
-}
-
-// Adds a last look at the chassis, and says whether the model gives every reply in some order.
-fn are_explained(first: Model, take histories: List<Exchanges>) -> Bool {
-  for request in [SingleRequest.bundles, SingleRequest.free] {
-    exchange = [Line.single(request)] + List<Line>()
-    histories.push([
-      concurrency_check.call(exchange, Timing {}, _ => send("operator", request.text())),
-    ])
-  }
-
-  concurrency_check.find_violation(
-    first,
-    concurrency_check.merge(histories),
-    (edit plain, call) => {
-      var session = Session {}, reply = ""
-      for line in call.request { reply = plain.reply_in(edit session, line) }
-      call.result == reply
-    },
-  ) is none
-}
-
 // Picks a single request, or a batch that would be seen in a bad state if it were split.
-fn contested_exchange() -> List<Line> {
+fn contested_exchange() -> Exchange {
   number: model.Number = 7 + Sim.below(2)
   ending = sim.one_of([Line.commit, Line.commit, Line.check])
   to_core: List<SingleRequest> = [
@@ -1067,22 +983,15 @@ fn contested_exchange() -> List<Line> {
 
 test "batches that are committed at once take their turns, and nobody sees one half done" {
   with_server(model.port_count, () => {
-    first = nearly_fill_uplink()
+    first = fill_uplink(7)
     histories = simulate(only: [], () => {
-      tasks.map_index(4, i => {
-        var history: Exchanges = []
-        for turn in 0..3 {
-          (connection, exchange) = ("client-{i}-{turn}", contested_exchange())
-          last = prepare(connection, exchange)
-          timing = Timing { gaps: [0s, 0s, 1ms, 150ms] }
-          history.push(concurrency_check.call(exchange, timing, _ => send(connection, last)))
-        }
-
-        history
-      })
+      tasks.map_index(
+        4,
+        i => run_client("client-{i}", List.filled_by(3, _ => contested_exchange())),
+      )
     })
 
-    expect are_explained(first, histories)
+    expect_serial_order(first, histories)
   })
 }
 
@@ -1159,60 +1068,23 @@ test "a listing shows no change that a power failure then undoes" {
   })
 }
 
-// Like run_client, but a request may have no result. Each uses a new connection, since a fault may
-// have ended the last.
-fn run_client_through_faults(name: Str, requests: [SingleRequest]) -> History {
-  var history: History = []
-  for at, request in requests {
-    call = concurrency_check.call_or_unknown(request, Timing {}, _ => {
-      reply = send("{name}-{at}", request.text())
-      if reply.is_empty() or reply.starts_with("ERR unconfirmed ") { none } else { reply }
-    })
-
-    // A request that's said to have changed nothing is left out, so it can't explain a later reply.
-    if call.result?.starts_with("ERR unavailable ") != true { history.push(call) }
-  }
-
-  history
-}
-
-// This runs many times, with a crash, a power loss, a full disk or a failed sync at each write.
 test "whatever fails, a change is made whole or not at all, and a confirmed one is kept" {
+  scripts = [
+    singly([:bundle_speed(:uplink, :fast), :remove(1, :uplink)]),
+    singly([:add(8, :uplink), :bundles, :speed(9, :fast)]),
+  ]
   with_server(model.port_count, () => {
-    first = nearly_fill_uplink()
-    scripts: List<List<SingleRequest>> = [
-      [:bundle_speed(:uplink, :fast), :remove(1, :uplink)],
-      [:add(8, :uplink), :bundles, :speed(9, :fast)],
-    ]
-    var histories = simulate(() => {
-      tasks.map_index(scripts.size, i => run_client_through_faults("client-{i}", scripts[i]))
-    })
-
-    // A failed sync can spoil the writes that follow it, so make one more before the power fails.
-    histories.push(run_client("later", [SingleRequest.add(10, :core)]))
-    power_loss()
-    start([])
-    histories.push(run_client("operator", [SingleRequest.bundles, SingleRequest.free]))
-    expect first_unexplained(first, histories) is none
+    expect_serial_order_through_faults(fill_uplink(7), scripts, later: [:single(:add(10, :core))])
   })
 }
 
 test "whatever fails, a range is set whole or not at all, and a confirmed one is kept" {
+  scripts = [
+    singly([:range_speed(1, 6, :fast), :range_speed(3, 9, :slow)]),
+    singly([:add(8, :core), :free, :range_speed(9, 10, :fast)]),
+  ]
   with_server(model.port_count, () => {
-    scripts: List<List<SingleRequest>> = [
-      [:range_speed(1, 6, :fast), :range_speed(3, 9, :slow)],
-      [:add(8, :core), :free, :range_speed(9, 10, :fast)],
-    ]
-    var histories = simulate(() => {
-      tasks.map_index(scripts.size, i => run_client_through_faults("client-{i}", scripts[i]))
-    })
-
-    // A failed sync can spoil the writes that follow it, so make one more before the power fails.
-    histories.push(run_client("later", [SingleRequest.add(7, :uplink)]))
-    power_loss()
-    start([])
-    histories.push(run_client("operator", [SingleRequest.bundles, SingleRequest.free]))
-    expect first_unexplained(Model {}, histories) is none
+    expect_serial_order_through_faults(Model {}, scripts, later: [:single(:add(7, :uplink))])
   })
 }
 
@@ -1242,46 +1114,20 @@ test "a batch that fails to sync is reported as in doubt, and later lines aren't
   })
 }
 
-// Like run_client_through_faults, but for exchanges.
-fn exchange_through_faults(name: Str, exchanges: [List<Line>]) -> Exchanges {
-  var history: Exchanges = []
-  for at, exchange in exchanges {
-    last = prepare("{name}-{at}", exchange)
-    call = concurrency_check.call_or_unknown(exchange, Timing {}, _ => {
-      reply = send("{name}-{at}", last)
-      if reply.is_empty() or reply.starts_with("ERR unconfirmed ") { none } else { reply }
-    })
-
-    // A batch is lost with its connection, so after a crash the last line may find none.
-    was_run = call.result?.starts_with("ERR unavailable ") != true and call.result != no_batch
-    if was_run { history.push(call) }
-  }
-
-  history
-}
-
 test "whatever fails, a batch is made whole or not at all, and a confirmed one is kept" {
+  scripts: List<List<Exchange>> = [
+    [
+      as_batch([:remove(1, :uplink), :speed(1, :fast), :add(1, :core)], :commit),
+      as_batch([:remove(2, :uplink), :speed(3, :fast)], :commit),
+    ],
+    [
+      as_batch([:add(8, :uplink), :speed(9, :fast)], :commit),
+      as_batch([:bundle_speed(:uplink, :fast)], :check),
+    ],
+  ]
+  later = as_batch([:speed(10, :fast)], :commit)
   with_server(model.port_count, () => {
-    first = nearly_fill_uplink()
-    scripts: List<List<List<Line>>> = [
-      [
-        as_batch([:remove(1, :uplink), :speed(1, :fast), :add(1, :core)], :commit),
-        as_batch([:remove(2, :uplink), :speed(3, :fast)], :commit),
-      ],
-      [
-        as_batch([:add(8, :uplink), :speed(9, :fast)], :commit),
-        as_batch([:bundle_speed(:uplink, :fast)], :check),
-      ],
-    ]
-    var histories = simulate(() => {
-      tasks.map_index(scripts.size, i => exchange_through_faults("client-{i}", scripts[i]))
-    })
-
-    // A failed sync can spoil the writes that follow it, so make one more before the power fails.
-    histories.push(exchange_through_faults("later", [as_batch([:speed(10, :fast)], :commit)]))
-    power_loss()
-    start([])
-    expect are_explained(first, histories)
+    expect_serial_order_through_faults(fill_uplink(7), scripts, later)
   })
 }
 
@@ -1367,21 +1213,17 @@ fn start_after(exit_code: Int?, ports: Int) {
 
 test "whatever fails during a stop, nothing confirmed is lost, and 0 lets the next release start" {
   with_server(model.port_count, () => {
-    before = run_client("before", [SingleRequest.add(1, :uplink)])
+    before = run_client("before", singly([:add(1, :uplink)]))
     since = checkpoint()
     (during, _) = simulate(() => {
-      tasks.all(
-        () => run_client_through_faults("ann", [SingleRequest.add(2, :uplink)]),
-        send_sigterm,
-      )
+      tasks.all(() => run_client_through_faults("ann", singly([:add(2, :uplink)])), send_sigterm)
     })
 
     // If a crash came first, the simulation has started the server again.
     exit_code = if program_is_running() { none } else { since.exit_codes().last() }
     power_loss()
     start_after(exit_code, model.port_count)
-    after = run_client("operator", [SingleRequest.bundles, SingleRequest.free])
-    expect first_unexplained(Model {}, [before, during, after]) is none
+    expect_serial_order(Model {}, [before, during])
   })
 }
 
