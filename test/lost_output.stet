@@ -1,12 +1,10 @@
 // Runs the built server with nowhere to write, from before its first line until it stops.
 import exec
-import net
-import settings
-import ./server { ask }
+import ./client { ask }
+import ./server
 
 fn main() {
   if server.skip_unless_linux() { return }
-  address = settings.port("PORT") else panic("PORT isn't set")
 
   :ok(reader, writer) = Exec.pipe() else panic("there's no pipe")
   :ok(window, terminal) = Exec.open_terminal(24, 80) else panic("there's no terminal")
@@ -23,13 +21,13 @@ fn main() {
   for at, output in outputs {
     port_count = at + 1
     options = exec.Start { output, error: :same_as_output, input_permit: exec.any_input() }
-    running = server.launch(address, server.command("127.0.0.1:{address}", port_count), options)
-    bundles.push(ask(address, ["ADD {port_count} b{at}"])[1])
+    running = server.launch(server.command(port_count, server.own_address()), options)
+    bundles.push(ask(["ADD {port_count} b{at}"])[1])
     if exec.stop(running, :term, 30s) is not :exited(0) {
       panic("stop {at + 1} didn't exit with 0")
     }
 
-    if server.bundles_after_upgrade(address, port_count) != bundles {
+    if server.bundles_after_upgrade(port_count) != bundles {
       panic("the next release has the wrong bundles")
     }
   }

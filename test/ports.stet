@@ -1,29 +1,28 @@
 // Puts right a mistaken --ports that came with an address that can't be listened on. A simulated
 // server can listen anywhere, so this takes the built one.
 import exec
-import settings
-import ./server { ask }
+import ./client { ask }
+import ./server
 
 // The host is reserved for documentation, so no machine has it. With TCP port 0, the server only
 // finds that out after it has opened the data.
 const bad_address = "192.0.2.1:0"
 
 fn main() {
-  address = settings.port("PORT") else panic("PORT isn't set")
-  first = server.start(address, port_count: 40)
-  _ = ask(address, ["ADD 1 uplink", "ADD 40 edge"])
+  first = server.start(port_count: 40)
+  _ = ask(["ADD 1 uplink", "ADD 40 edge"])
   _ = exec.stop(first, :term, 30s)
 
   for mistake in [480, 4_096] {
-    failed = exec.run(server.command(bad_address, mistake), timeout: 30s)
+    failed = exec.run(server.command(mistake, bad_address), timeout: 30s)
     if failed.status is not :exited(1) { panic("a start that can't listen didn't exit with 1") }
 
-    corrected = server.start(address, port_count: 40)
-    if ask(address, ["BUNDLES"]) != ["bundle edge 1G 40", "bundle uplink 1G 1"] {
+    corrected = server.start(port_count: 40)
+    if ask(["BUNDLES"]) != ["bundle edge 1G 40", "bundle uplink 1G 1"] {
       panic("the bundles are wrong")
     }
 
-    if ask(address, ["FREE"]) != List.filled_by(38, at => "port {at + 2} 1G -") {
+    if ask(["FREE"]) != List.filled_by(38, at => "port {at + 2} 1G -") {
       panic("the free ports are wrong")
     }
 

@@ -1,21 +1,20 @@
 // Sends a batch in the two ways that README.md calls safe: by its script, and by closing only the
 // sending side.
 import exec
-import net
-import settings
-import ./server { ask }
+import ./client { ask, open_socket, tcp_port }
+import ./server
 
 const readme: [u8] = embed "../README.md"
 
-fn run_readme_script(address: net.Port) -> exec.RunResult {
+fn run_readme_script() -> exec.RunResult {
   rest = readme.cut_bytes("```bash\n").1 else panic("README.md has no script")
-  script = rest.cut_bytes("```").0.utf8_lossy().replace("/7000", "/{address}")
+  script = rest.cut_bytes("```").0.utf8_lossy().replace("/7000", "/{tcp_port()}")
   exec.run(exec.any_program("bash", ["-c", script]), timeout: 60s)
 }
 
 // Sends the requests in one write, closes the sending side, and reads to the end.
-fn send_and_shut(address: net.Port, requests: Str) -> Text {
-  socket = net.connect("127.0.0.1", address)
+fn send_and_shut(requests: Str) -> Text {
+  socket = open_socket()
   socket.add(requests)
   _ = Net.shutdown(socket)
   var replies = List<u8>()
@@ -25,30 +24,27 @@ fn send_and_shut(address: net.Port, requests: Str) -> Text {
 
 fn main() {
   if server.skip_unless_linux() { return }
-  address = settings.port("PORT") else panic("PORT isn't set")
-  running = server.start(address, port_count: 48)
-  for number in [2, 21, 40] {
-    _ = ask(address, ["SPEED {number} 10G", "ADD {number} core"])
-  }
+  running = server.start(port_count: 48)
+  for number in [2, 21, 40] { _ = ask(["SPEED {number} 10G", "ADD {number} core"]) }
 
   noted = "OK 0\nOK 1\nstep 1\nOK 1\nstep 2\n"
   core = "bundle core 10G 2 21 25 40"
   for _ in 0..50 {
-    replies = send_and_shut(address, "BEGIN\nSPEED 25 10G\nADD 25 core\nCOMMIT\n")
+    replies = send_and_shut("BEGIN\nSPEED 25 10G\nADD 25 core\nCOMMIT\n")
     if replies != "{noted}OK 2\nport 25 10G core\n{core}\n" { panic("a batch's replies are wrong") }
-    _ = ask(address, ["REMOVE 25 core"])
+    _ = ask(["REMOVE 25 core"])
   }
 
-  if send_and_shut(address, "SPEED 20-22 25G\n") != "ERR bundled port 21 is in core\n" {
+  if send_and_shut("SPEED 20-22 25G\n") != "ERR bundled port 21 is in core\n" {
     panic("a range with a bundled port wasn't refused")
   }
 
-  if run_readme_script(address).status is not :exited(0) or ask(address, ["BUNDLES"]) != [core] {
+  if run_readme_script().status is not :exited(0) or ask(["BUNDLES"]) != [core] {
     panic("the script didn't make its batch")
   }
 
   // Port 25 is now in core, so its batch is refused.
-  refused = run_readme_script(address)
+  refused = run_readme_script()
   if refused.status is not :exited(1) or not refused.error.starts_with("COMMIT: ERR bundled ") {
     panic("the script didn't report a refusal")
   }

@@ -1,13 +1,12 @@
-// What the scripts share: starting the built server, and talking to it on real sockets.
+// How the scripts start the built server.
 //
 // A script starts in an empty folder, with the program's path in PROGRAM and a free port in PORT.
 import exec
 import file_details
 import io
-import net
 import tasks
 import unix
-import server/listener
+import ./client { ask, open_socket, tcp_port }
 
 // For a script that needs Linux. Anywhere else, this marks it as skipped and returns true.
 pub fn skip_unless_linux() -> Bool {
@@ -18,31 +17,29 @@ pub fn skip_unless_linux() -> Bool {
 
 fn this_release() -> Setting { Env.get("PROGRAM") else panic("PROGRAM isn't set") }
 
-fn arguments(listen: Str, port_count: Int) -> List<Text> {
+pub fn own_address() -> Text { "127.0.0.1:{tcp_port()}" }
+
+fn arguments(port_count: Int, listen: Str) -> List<Text> {
   ["--listen", listen, "--data", "data", "--ports", "{port_count}"]
 }
 
-pub fn command(listen: Str, port_count: Int) -> exec.Command {
-  exec.any_program(this_release(), arguments(listen, port_count))
+pub fn command(port_count: Int, listen: Str) -> exec.Command {
+  exec.any_program(this_release(), arguments(port_count, listen))
 }
 
-pub fn start(
-  address: net.Port,
-  port_count: Int,
-  limits: List<exec.ResourceLimit> = [],
-) -> exec.Child {
+pub fn start(port_count: Int, limits: List<exec.ResourceLimit> = []) -> exec.Child {
   options = exec.Start { output: :pipe, error: :inherit, limits }
-  :started(server) = exec.start(command("127.0.0.1:{address}", port_count), options)
-    else panic("the server didn't start")
+  :started(server) =
+    exec.start(command(port_count, own_address()), options) else panic("the server didn't start")
   if Exec.stream(server, :output)?.next() is none { panic("the server didn't start") }
   server
 }
 
 // Returns as soon as the server takes connections, which is before it has loaded its data.
-pub fn launch(address: net.Port, run: exec.Command, options: exec.Start) -> exec.Child {
+pub fn launch(run: exec.Command, options: exec.Start) -> exec.Child {
   :started(server) = exec.start(run, options) else panic("the server didn't start")
   while not Exec.has_ended(server) and tasks.sleep(1ms) is :woke {
-    _ = net.connect("127.0.0.1", address) catch _ { continue }
+    _ = open_socket() catch _ { continue }
     return server
   }
 
@@ -51,16 +48,16 @@ pub fn launch(address: net.Port, run: exec.Command, options: exec.Start) -> exec
 
 // Returns the bundles that another release finds in the data. That release is a copy of the program
 // with one bit of its build id changed, which is how the server tells releases apart.
-pub fn bundles_after_upgrade(address: net.Port, port_count: Int) -> List<Text> {
+pub fn bundles_after_upgrade(port_count: Int) -> List<Text> {
   var program = io.read("{this_release()}")
   note = program.find_bytes("GNU\0") else panic("the program has no build id")
   program[note + 4] ^= 1
   io.save("next-release", program)
   file_details.chmod("next-release", 0o700)
 
-  run = exec.any_program("./next-release", arguments("127.0.0.1:{address}", port_count))
-  server = launch(address, run, exec.Start { error: :file("next-release.log", :truncate) })
-  bundles = ask(address, ["BUNDLES"])
+  run = exec.any_program("./next-release", arguments(port_count, own_address()))
+  server = launch(run, exec.Start { error: :file("next-release.log", :truncate) })
+  bundles = ask(["BUNDLES"])
   if exec.stop(server, :term, 30s) is not :exited(0) { panic("the next release didn't stop") }
 
   // Scripts may be given a development build, which only warns where a release would exit with 2.
@@ -69,19 +66,4 @@ pub fn bundles_after_upgrade(address: net.Port, port_count: Int) -> List<Text> {
   }
 
   bundles
-}
-
-// Sends the requests on a new connection, and returns the lines of the last reply after its "OK n".
-pub fn ask(address: net.Port, requests: [Text]) -> List<Text> {
-  socket = net.connect("127.0.0.1", address)
-  var connection = listener.wrap_outgoing(socket.id(), 60s), lines = List<Text>()
-  for request in requests {
-    connection.send("{request}\n")
-    head = connection.read_line(200).utf8_lossy()
-    count = head.strip_prefix("OK ")?.to_int() else panic("{request} got {head}")
-    lines.clear()
-    for _ in 0..count { lines.push(connection.read_line(200).utf8_lossy()) }
-  }
-
-  lines
 }
