@@ -3,9 +3,8 @@
 import exec
 import unix
 import ./client { ask }
+import ./largest { port_count }
 import ./server
-
-const port_count = 4_096
 
 fn main() {
   if server.skip_unless_linux() { return }

@@ -3,19 +3,13 @@
 import exec
 import tasks
 import ./client { Client, ask }
+import ./largest { ports_by_client }
 import ./server
-
-const client_count = 64
 
 // Shares the ports from `first` up among many clients. Each sends a port's requests, and compares
 // the first line of each reply.
 fn check_ports_from(first: Int, exchanges_for: fn(Int) -> List<(Text, Text)>) {
-  scripts = List.filled_by(client_count, client => {
-    var script = List<(Text, Text)>()
-    for number in first + client..=4_096 by client_count { script.append(exchanges_for(number)) }
-    script
-  })
-
+  scripts = ports_by_client(first).map(share => share.flat_map(exchanges_for))
   _ = tasks.map(scripts, script => {
     var client = Client()
     for (request, expected) in script {
@@ -26,7 +20,7 @@ fn check_ports_from(first: Int, exchanges_for: fn(Int) -> List<(Text, Text)>) {
 }
 
 fn main() {
-  smallest = server.start(port_count: 1)
+  small = server.start(port_count: 1)
   check_ports_from(2, number => {
     missing = "ERR no_such_port the chassis has no port {number}"
     [
@@ -37,10 +31,10 @@ fn main() {
     ]
   })
 
-  _ = exec.stop(smallest, :term, 30s)
+  _ = exec.stop(small, :term, 30s)
 
   // These two bundles take the first nine ports, whose refusals are compared with the model's.
-  largest = server.start(port_count: 4_096)
+  large = server.start(largest.port_count)
   _ = ask(List.filled_by(8, at => "ADD {at + 1} full") + ["SPEED 9 10G", "ADD 9 fast"])
   check_ports_from(10, number => [
     ("ADD {number} full", "ERR bundle_full full already has 8 ports"),
@@ -51,5 +45,5 @@ fn main() {
     ("ADD {number} edge", "ERR bundled port {number} is in b{number}"),
     ("REMOVE {number} edge", "ERR not_a_member port {number} isn't in edge"),
   ])
-  _ = exec.stop(largest, :term, 30s)
+  _ = exec.stop(large, :term, 30s)
 }

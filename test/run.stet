@@ -1,28 +1,20 @@
 // Runs the built server on real sockets, with the largest chassis and many clients at once. Tests
-// of behavior, races and failures go in src/main.tests.
+// of behavior, races and failures go in src/scenes/.
 import exec
 import file_details
 import io
 import tasks
 import unix
 import ./client { ask }
+import ./largest {
+  all_free_lines, client_count, full_bundle_lines, full_bundle_of, long_name, port_count,
+  ports_by_client,
+}
 import ./server
-
-const port_count = 4_096
-const client_count = 64
-const ports_per_client = port_count / client_count
-
-// The names are as long as they can be, and sort in the order of their numbers.
-fn name(number: Int) -> Text { "b{number.zero_pad(31)}" }
 
 // Has all the clients work at once, each on its own share of the ports.
 fn for_every_port(requests_for: fn(Int) -> List<Text>) {
-  scripts = List.filled_by(client_count, client => {
-    List
-      .filled_by(ports_per_client, turn => turn * client_count + client + 1)
-      .flat_map(requests_for)
-  })
-
+  scripts = ports_by_client().map(share => share.flat_map(requests_for))
   _ = tasks.map(scripts, script => ask(script))
 }
 
@@ -33,27 +25,24 @@ fn is_private(path: Path) -> Bool {
 
 fn main() {
   first = server.start(port_count)
-  if ask(["FREE"]) != List.filled_by(port_count, at => "port {at + 1} 1G -") {
-    panic("a new chassis has the wrong ports")
-  }
+  if ask(["FREE"]) != all_free_lines("1G") { panic("a new chassis has the wrong ports") }
 
   // A bundle for each port makes the longest listing.
-  for_every_port(number => ["ADD {number} {name(number)}", "BUNDLE-SPEED {name(number)} 800G"])
-  singles = List.filled_by(port_count, at => "bundle {name(at + 1)} 800G {at + 1}")
+  for_every_port(number => [
+    "ADD {number} {long_name(number)}",
+    "BUNDLE-SPEED {long_name(number)} 800G",
+  ])
+  singles = List.filled_by(port_count, at => "bundle {long_name(at + 1)} 800G {at + 1}")
   listings = tasks.map_index(client_count, _ => ask(["BUNDLES"]))
   if listings.any(listing => listing != singles) { panic("the bundles are wrong") }
 
   // Eight clients then share in filling each bundle, and the server is killed.
-  for_every_port(number => ["REMOVE {number} {name(number)}", "SPEED {number} 400G"])
-  for_every_port(number => ["ADD {number} {name((number - 1) / 8)}"])
+  for_every_port(number => ["REMOVE {number} {long_name(number)}", "SPEED {number} 400G"])
+  for_every_port(number => ["ADD {number} {full_bundle_of(number)}"])
   _ = exec.stop(first, :kill, 10s)
 
   second = server.start(port_count)
-  full = List.filled_by(port_count / 8, at => {
-    members = List.filled_by(8, place => "{at * 8 + place + 1}").join(" ")
-    "bundle {name(at)} 400G {members}"
-  })
-
+  full = full_bundle_lines("400G")
   if ask(["BUNDLES"]) != full { panic("the bundles are wrong after a kill") }
 
   // On Windows, :term is a kill.
