@@ -26,7 +26,7 @@ fn send_batch(steps: [Text], ending: Text) -> List<Text> {
 }
 
 fn main() {
-  first = server.start(port_count)
+  first = server.start_and_wait_until_loaded(port_count)
 
   // This batch takes the longest, since each of its steps sets every port.
   ranges = List.filled_by(max_steps, _ => "SPEED 1-{port_count} 800G")
@@ -59,7 +59,7 @@ fn main() {
   _ = send_batch(expectations + ["BUNDLE-SPEED {long_name(0)} 5G"], "COMMIT")
   _ = exec.stop(first, :kill, 10s)
 
-  second = server.start(port_count)
+  second = server.start_and_wait_until_loaded(port_count)
   var bundles = full_bundle_lines("800G")
   bundles[0] = full_bundle_line(0, "5G")
   if ask(["BUNDLES"]) != bundles { panic("the bundles are wrong after a kill") }

@@ -9,7 +9,7 @@ const max_files = 200
 
 fn main() {
   few_files = exec.ResourceLimit { resource: :files, soft: max_files, hard: max_files }
-  running = server.start(port_count: 1, limits: [few_files])
+  running = server.start_and_wait_until_loaded(port_count: 1, limits: [few_files])
 
   var admitted = List<Client>()
   loop {

@@ -21,7 +21,7 @@ fn main() {
   for at, output in outputs {
     port_count = at + 1
     options = exec.Start { output, error: :same_as_output, input_permit: exec.any_input() }
-    running = server.launch(server.command(port_count, server.own_address()), options)
+    running = server.start_and_wait_until_reachable(server.command(port_count), options)
     bundles.push(ask(["ADD {port_count} b{at}"])[1])
     if exec.stop(running, :term, 30s) is not :exited(0) {
       panic("stop {at + 1} didn't exit with 0")

@@ -9,15 +9,15 @@ import ./server
 const bad_address = "192.0.2.1:0"
 
 fn main() {
-  first = server.start(port_count: 40)
+  first = server.start_and_wait_until_loaded(port_count: 40)
   _ = ask(["ADD 1 uplink", "ADD 40 edge"])
   _ = exec.stop(first, :term, 30s)
 
   for mistake in [480, 4_096] {
-    failed = exec.run(server.command(mistake, bad_address), timeout: 30s)
+    failed = exec.run(server.command(mistake, listen: bad_address), timeout: 30s)
     if failed.status is not :exited(1) { panic("a start that can't listen didn't exit with 1") }
 
-    corrected = server.start(port_count: 40)
+    corrected = server.start_and_wait_until_loaded(port_count: 40)
     if ask(["BUNDLES"]) != ["bundle edge 1G 40", "bundle uplink 1G 1"] {
       panic("the bundles are wrong")
     }

@@ -20,7 +20,7 @@ fn check_ports_from(first: Int, exchanges_for: fn(Int) -> List<(Text, Text)>) {
 }
 
 fn main() {
-  small = server.start(port_count: 1)
+  small = server.start_and_wait_until_loaded(port_count: 1)
   check_ports_from(2, number => {
     missing = "ERR no_such_port the chassis has no port {number}"
     [
@@ -34,7 +34,7 @@ fn main() {
   _ = exec.stop(small, :term, 30s)
 
   // These two bundles take the first nine ports, whose refusals are compared with the model's.
-  large = server.start(largest.port_count)
+  large = server.start_and_wait_until_loaded(largest.port_count)
   _ = ask(List.filled_by(8, at => "ADD {at + 1} full") + ["SPEED 9 10G", "ADD 9 fast"])
   check_ports_from(10, number => [
     ("ADD {number} full", "ERR bundle_full full already has 8 ports"),

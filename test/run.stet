@@ -24,7 +24,7 @@ fn is_private(path: Path) -> Bool {
 }
 
 fn main() {
-  first = server.start(port_count)
+  first = server.start_and_wait_until_loaded(port_count)
   if ask(["FREE"]) != all_free_lines("1G") { panic("a new chassis has the wrong ports") }
 
   // A bundle for each port makes the longest listing.
@@ -41,7 +41,7 @@ fn main() {
   for_every_port(number => ["ADD {number} {full_bundle_of(number)}"])
   _ = exec.stop(first, :kill, 10s)
 
-  second = server.start(port_count)
+  second = server.start_and_wait_until_loaded(port_count)
   full = full_bundle_lines("400G")
   if ask(["BUNDLES"]) != full { panic("the bundles are wrong after a kill") }
 
@@ -51,7 +51,7 @@ fn main() {
   }
 
   // That stop left a snapshot, and a start has to check all of it against the chassis's claims.
-  third = server.start(port_count)
+  third = server.start_and_wait_until_loaded(port_count)
   if ask(["BUNDLES"]) != full { panic("the bundles are wrong after a clean stop") }
   if exec.stop(third, :int, 30s) is not :exited(0) and Process.system() is not :windows {
     panic("Ctrl-C didn't stop the server cleanly")

@@ -24,7 +24,7 @@ fn send_and_shut(requests: Str) -> Text {
 
 fn main() {
   if server.skip_unless_linux() { return }
-  running = server.start(port_count: 48)
+  running = server.start_and_wait_until_loaded(port_count: 48)
   for number in [2, 21, 40] { _ = ask(["SPEED {number} 10G", "ADD {number} core"]) }
 
   noted = "OK 0\nOK 1\nstep 1\nOK 1\nstep 2\n"

@@ -17,26 +17,29 @@ pub fn skip_unless_linux() -> Bool {
 
 fn this_release() -> Setting { Env.get("PROGRAM") else panic("PROGRAM isn't set") }
 
-pub fn own_address() -> Text { "127.0.0.1:{tcp_port()}" }
-
-fn arguments(port_count: Int, listen: Str) -> List<Text> {
-  ["--listen", listen, "--data", "data", "--ports", "{port_count}"]
+fn arguments(port_count: Int, listen: Str? = none) -> List<Text> {
+  own_address = "127.0.0.1:{tcp_port()}"
+  ["--listen", listen else own_address, "--data", "data", "--ports", "{port_count}"]
 }
 
-pub fn command(port_count: Int, listen: Str) -> exec.Command {
+pub fn command(port_count: Int, listen: Str? = none) -> exec.Command {
   exec.any_program(this_release(), arguments(port_count, listen))
 }
 
-pub fn start(port_count: Int, limits: List<exec.ResourceLimit> = []) -> exec.Child {
+// Returns once the server has written "listening on", which it does after it has loaded its data.
+pub fn start_and_wait_until_loaded(
+  port_count: Int,
+  limits: List<exec.ResourceLimit> = [],
+) -> exec.Child {
   options = exec.Start { output: :pipe, error: :inherit, limits }
-  :started(server) =
-    exec.start(command(port_count, own_address()), options) else panic("the server didn't start")
+  :started(server) = exec.start(command(port_count), options) else panic("the server didn't start")
   if Exec.stream(server, :output)?.next() is none { panic("the server didn't start") }
   server
 }
 
-// Returns as soon as the server takes connections, which is before it has loaded its data.
-pub fn launch(run: exec.Command, options: exec.Start) -> exec.Child {
+// Returns as soon as the server takes connections, which is before it has loaded its data. It
+// doesn't read the server's output, so that can go anywhere.
+pub fn start_and_wait_until_reachable(run: exec.Command, options: exec.Start) -> exec.Child {
   :started(server) = exec.start(run, options) else panic("the server didn't start")
   while not Exec.has_ended(server) and tasks.sleep(1ms) is :woke {
     _ = open_socket() catch _ { continue }
@@ -55,8 +58,9 @@ pub fn bundles_after_upgrade(port_count: Int) -> List<Text> {
   io.save("next-release", program)
   file_details.chmod("next-release", 0o700)
 
-  run = exec.any_program("./next-release", arguments(port_count, own_address()))
-  server = launch(run, exec.Start { error: :file("next-release.log", :truncate) })
+  run = exec.any_program("./next-release", arguments(port_count))
+  server =
+    start_and_wait_until_reachable(run, exec.Start { error: :file("next-release.log", :truncate) })
   bundles = ask(["BUNDLES"])
   if exec.stop(server, :term, 30s) is not :exited(0) { panic("the next release didn't stop") }
 

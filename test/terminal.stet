@@ -19,7 +19,7 @@ fn main() {
     input_permit: exec.any_input(),
   }
 
-  running = server.launch(server.command(48, server.own_address()), in_terminal)
+  running = server.start_and_wait_until_reachable(server.command(48), in_terminal)
   _ = ask(["ADD 2 up"])
   Net.close(Exec.stream(running, :input) else panic("the server has no terminal"))
 
