@@ -76,7 +76,7 @@ pub fn Chassis.members(self, name: BundleName) -> Map<PortNumber, Port> {
 pub fn Chassis.ports_in(self, range: PortRange) -> Map<PortNumber, Port> {
   claim is_ascending(result.keys())
 
-  @ports.filter((number, _) => range.first <= number <= range.last)
+  @ports.filter((number, _) => range.has(number))
 }
 
 pub fn Chassis.bundle(self, name: BundleName) -> Bundle {
@@ -158,6 +158,7 @@ pub spec fn is_member(chassis: Chassis, number: PortNumber, name: BundleName) ->
   chassis.ports.get(number) is some(port) and port.bundle == name
 }
 
+// The code has `PortRange.has`. Claims use this, so that a slip in that can't change them too.
 pub spec fn is_in_range(number: PortNumber, range: PortRange) -> Bool {
   range.first <= number <= range.last
 }
@@ -259,7 +260,7 @@ pub fn Chassis.set_range_speed(edit self, range: PortRange, speed: Speed) {
   // **Whole or not at all.** Every port of the range is set and no other, or else none is.
   claim every number: PortNumber {
     @ports.get(number)
-      == if succeeds and range.first <= number <= range.last {
+      == if succeeds and is_in_range(number, range) {
         Port { speed, bundle: none }
       } else {
         (old @ports).get(number)
@@ -270,13 +271,11 @@ pub fn Chassis.set_range_speed(edit self, range: PortRange, speed: Speed) {
   if range.last > @ports.size { fail Refusal.no_such_port(max(range.first, @ports.size + 1)) }
 
   for number, port in @ports {
-    if range.first <= number <= range.last and port.bundle is some(name) {
-      fail Refusal.bundled(number, name)
-    }
+    if range.has(number) and port.bundle is some(name) { fail Refusal.bundled(number, name) }
   }
 
   for number, edit port in @ports {
-    if range.first <= number <= range.last { port.speed = speed }
+    if range.has(number) { port.speed = speed }
   }
 }
 

@@ -81,15 +81,15 @@ pub fn apply(edit state: Chassis, command: Command) -> Report {
   match command {
     :set_speed(number, speed) => {
       state.set_speed(number, speed)
-      Report { ports: only_port(state, number) }
+      Report { ports: state.ports_in(PortRange.only(number)) }
     }
     :add(number, name) => {
       state.add(number, name)
-      Report { ports: only_port(state, number), bundles: [state.bundle(name)] }
+      Report { ports: state.ports_in(PortRange.only(number)), bundles: [state.bundle(name)] }
     }
     :remove(number, name) => {
       state.remove(number, name)
-      Report { ports: only_port(state, number), bundles: [state.bundle(name)] }
+      Report { ports: state.ports_in(PortRange.only(number)), bundles: [state.bundle(name)] }
     }
     :set_bundle_speed(name, speed) => {
       state.set_bundle_speed(name, speed)
@@ -108,10 +108,6 @@ pub fn apply(edit state: Chassis, command: Command) -> Report {
       Report {}
     }
   }
-}
-
-fn only_port(state: Chassis, number: PortNumber) -> Map<PortNumber, Port> {
-  state.ports.filter((each, _) => each == number)
 }
 
 // ## Terms for claims

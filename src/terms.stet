@@ -9,6 +9,10 @@ pub type PortNumber = Int where 1 <= it <= max_ports
 // Both ends are included.
 pub data PortRange { first: PortNumber, last: PortNumber } where first <= last
 
+pub fn PortRange.only(number: PortNumber) -> PortRange { PortRange { first: number, last: number } }
+
+pub fn PortRange.has(self, number: PortNumber) -> Bool { @first <= number <= @last }
+
 pub table Speed | label: Str {
   mbit_100      | "100M"
   gbit_1        | "1G"
