@@ -169,25 +169,6 @@ pub spec fn is_all_free(chassis: Chassis, range: PortRange) -> Bool {
   }
 }
 
-// A range is refused for its lowest missing port or, if it has none, for its lowest bundled one.
-pub spec fn is_range_reason(refusal: Refusal, range: PortRange, chassis: Chassis) -> Bool {
-  match refusal {
-    :no_such_port(number) => is_in_range(number, range)
-      and not chassis.ports.has(number)
-      and every lower: PortNumber {
-        if range.first <= lower < number { chassis.ports.has(lower) }
-      }
-    :bundled(number, name) => is_in_range(number, range)
-      and is_member(chassis, number, name)
-      and every other: PortNumber {
-        if is_in_range(other, range) {
-          chassis.ports.has(other) and (other >= number or is_free(chassis, other))
-        }
-      }
-    else => false
-  }
-}
-
 pub spec fn has_room(chassis: Chassis, name: BundleName) -> Bool {
   chassis.ports.values().count(port => port.bundle == name) < 8
 }
@@ -255,7 +236,6 @@ pub fn Chassis.set_speed(edit self, number: PortNumber, speed: Speed) {
 // A bundled port refuses the whole range, as it would a SPEED of its own.
 pub fn Chassis.set_range_speed(edit self, range: PortRange, speed: Speed) {
   claim succeeds == is_all_free(old self, range)
-  claim if fails refusal { is_range_reason(refusal, range, old self) }
 
   // **Whole or not at all.** Every port of the range is set and no other, or else none is.
   claim every number: PortNumber {

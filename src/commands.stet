@@ -144,28 +144,40 @@ pub spec fn port_after(command: Command, number: PortNumber, before: Port?) -> P
   }
 }
 
-spec fn is_shown(number: PortNumber, command: Command, state: Chassis) -> Bool {
+// Says that the command names this port, by itself or in a range.
+spec fn is_named(number: PortNumber, command: Command) -> Bool {
   match command {
     :set_speed(named, _) | :add(named, _) | :remove(named, _) => named == number
-    :set_bundle_speed(name, _) => chassis.is_member(state, number, name)
     :set_range_speed(range, _) => chassis.is_in_range(number, range)
-    :grow_to(_) | :shrink_to(_) => false
+    :set_bundle_speed(_, _) | :grow_to(_) | :shrink_to(_) => false
   }
 }
 
-// Says that the refusal is about this command, that it's true, and that no earlier reason is.
+spec fn is_shown(number: PortNumber, command: Command, state: Chassis) -> Bool {
+  is_named(number, command)
+    or (command is :set_bundle_speed(name, _) and chassis.is_member(state, number, name))
+}
+
+// Says that the refusal is about this command, that it's true, and that no earlier reason is. Of
+// the ports that it names, the lowest missing one comes first, and then the lowest bundled one.
 pub spec fn is_reason(refusal: Refusal, command: Command, state: Chassis) -> Bool {
-  if command is :set_range_speed(range, _) { return chassis.is_range_reason(refusal, range, state) }
   match refusal {
-    :no_such_port(number) => command is :set_speed(named, _) | :add(named, _) | :remove(named, _)
-      and named == number
+    :no_such_port(number) => is_named(number, command)
       and not state.ports.has(number)
+      and every lower: PortNumber {
+        if lower < number and is_named(lower, command) { state.ports.has(lower) }
+      }
     :no_such_bundle(name) => command is :set_bundle_speed(named, _)
       and named == name
       and every _, port in state.ports { port.bundle != name }
-    :bundled(number, name) => command is :set_speed(named, _) | :add(named, _)
-      and named == number
+    :bundled(number, name) => command is :set_speed(_, _) | :set_range_speed(_, _) | :add(_, _)
+      and is_named(number, command)
       and chassis.is_member(state, number, name)
+      and every other: PortNumber {
+        if is_named(other, command) {
+          state.ports.has(other) and (other >= number or chassis.is_free(state, other))
+        }
+      }
     :not_a_member(number, name) => command == :remove(number, name)
       and state.ports.get(number) is some(port)
       and port.bundle != name
