@@ -1,32 +1,14 @@
 // The words of the protocol: how a line becomes a request, and how each reply is written.
 must not panic
 
-import ./batch { Change, Expectation }
+import ./batch { Expectation }
 import ./chassis { Bundle, Port, Refusal }
 import ./commands { Report }
 import ./draft { Mistake }
+import ./requests { BadRequest, Request }
 import ./terms { BundleName, PortNumber, PortRange, Speed }
 
-pub type Request =
-  | change(Change)
-  | list_bundles
-  | list_free_ports
-  | begin
-  | expectation(Expectation)
-  | check
-  | commit
-  | abort
-
 pub type Reply = report(Report) | noted(step: Int)
-
-pub type BadRequest =
-  | unknown_command
-  | usage(Text)
-  | bad_begin
-  | bad_port
-  | backward_range
-  | bad_speed
-  | bad_name
 
 // Upper and lower case are the same in every word.
 pub fn parse(line: [u8]) -> Request {

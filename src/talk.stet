@@ -7,7 +7,8 @@ import ./batch { Refused, Step }
 import ./commands { Report }
 import ./draft { Draft, Mistake }
 import ./engine
-import ./protocol { BadRequest, Reply, Request }
+import ./protocol { Reply }
+import ./requests { BadRequest, Request }
 
 const max_line_size = 1_024
 
@@ -64,21 +65,17 @@ pub fn handle_connection(edit connection: listener.Connection) {
 }
 
 fn answer(edit pending: Draft, line: [u8]) -> Reply {
-  // **Slips.** A malformed line spoils any batch, and a malformed BEGIN opens a spoiled one.
+  // **Slips.** Every line, malformed or not, does to the batch just what src/draft.stet says.
   claim every protocol.parse(_) failed problem {
-    pending
-      == if old pending is :no_batch and problem is not :bad_begin {
-        Draft.no_batch
-      } else {
-        Draft.spoiled
-      }
+    draft.is_after_malformed(pending, problem, old pending)
   }
 
-  claim every protocol.parse(_) returned parsed { is_draft_after(pending, parsed, old pending) }
+  claim every protocol.parse(_) returned parsed {
+    draft.is_after_request(pending, parsed, old pending)
+  }
 
   request = protocol.parse(line) catch problem {
-    // The lines after a malformed BEGIN were meant as steps, so they mustn't run singly.
-    if pending is not :no_batch or problem is :bad_begin { pending = :spoiled }
+    pending.note_malformed(problem)
     fail problem
   }
 
@@ -102,7 +99,7 @@ fn carry_out(edit pending: Draft, request: Request) -> Reply {
     request is :commit and old pending == :open(steps) and not engine.commit called
   }
 
-  claim is_draft_after(pending, request, old pending)
+  claim draft.is_after_request(pending, request, old pending)
   claim if succeeds and request is :commit {
     last engine.commit returned report and result is :report(shown) and identical(shown, report)
   }
@@ -179,22 +176,4 @@ pub fn send_goodbye(socket: net.Conn, reason: listener.EndReason) {
     :too_long => _ = Net.write(socket, protocol.too_long_reply)
     :draining | :idle | :stopped(_) | :closed | :aborted => {}
   }
-}
-
-// ## Terms for claims
-
-// Says what a well-formed request makes of the connection's batch, whatever its reply.
-spec fn is_draft_after(after: Draft, request: Request, before: Draft) -> Bool {
-  match request {
-    :change(command) => is_noted(after, :change(command), before)
-    :expectation(expected) => is_noted(after, :expectation(expected), before)
-    :begin => if before is :no_batch { after is :open([]) } else { after is :spoiled }
-    :commit | :abort => after is :no_batch
-    :check | :list_bundles | :list_free_ports => after == before
-  }
-}
-
-spec fn is_noted(after: Draft, step: Step, before: Draft) -> Bool {
-  :open(steps) = before else return after == before
-  if steps.size < 1_000 { after is :open(now) and now == steps + [step] } else { after is :spoiled }
 }
