@@ -4,6 +4,8 @@ must not panic
 import bytes { Bytes }
 import ./terms { BundleName, PortNumber, PortRange, Speed }
 
+// Claims write the 8 of SPEC.md and not this name, so that a slip here fails a proof. Otherwise it
+// would change the rule along with the code.
 pub const max_members = 8
 
 // This is the only record of membership, so a port can't be in two bundles. A bundle is just the
@@ -18,7 +20,7 @@ pub type Chassis { pub readonly ports: Map<PortNumber, Port> }
       if port.bundle is not none and other.bundle == port.bundle { other.speed == port.speed }
     }
   }
-  // **Eight ports.** No bundle has more.
+  // **Eight ports.** No bundle has more. The 8 is kept apart from `max_members`, which it checks.
   claim every _, port in @ports {
     port.bundle is none or @ports.values().count(other => other.bundle == port.bundle) <= 8
   }
@@ -169,6 +171,7 @@ pub spec fn is_all_free(chassis: Chassis, range: PortRange) -> Bool {
   }
 }
 
+// The 8 is kept apart from `max_members`, which it checks.
 pub spec fn has_room(chassis: Chassis, name: BundleName) -> Bool {
   chassis.ports.values().count(port => port.bundle == name) < 8
 }

@@ -5,6 +5,8 @@ must not panic
 import ./batch { Step }
 import ./requests { BadRequest, Request }
 
+// Claims write the 1,000 of README.md and not this name, so that a slip here fails a proof.
+// Otherwise it would change the rule along with the code.
 pub const max_steps = 1_000
 
 // A script may send a whole batch before it reads a reply, so after a slip none of it may run.
@@ -72,6 +74,7 @@ pub spec fn is_after_request(after: Draft, request: Request, before: Draft) -> B
   }
 }
 
+// The 1_000 is kept apart from `max_steps`, which it checks.
 spec fn is_noted(after: Draft, step: Step, before: Draft) -> Bool {
   :open(steps) = before else return after == before
   if steps.size < 1_000 { after is :open(now) and now == steps + [step] } else { after is :spoiled }
