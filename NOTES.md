@@ -27,7 +27,6 @@ None.
 
 ### Requests
 - Every port can run at every speed, and a removed port keeps the speed that it had in the bundle.
-- The server drives no hardware. It only keeps the configuration.
 - Upper and lower case are the same in every word, and a bundle's name is shown in lower case.
 - Names are listed in order of their characters, so po10 comes before po2.
 - A request with several malformed words is told of the first, before the chassis is looked at.

@@ -1,26 +1,26 @@
 # Port Bundle Change Server
 
-A TCP server that keeps the port speeds and link-aggregation bundles of a chassis switch. Any number
-of engineers and scripts can change them at once. Their requests run one at a time, and a change is
-on disk before it's confirmed.
+This TCP server keeps the port speeds and link-aggregation bundles of a chassis switch, so that many
+engineers and scripts can change them at once without leaving a bundle mismatched. **All the ports in
+a bundle run at one speed, and a bundle has at most eight.** A port is in at most one bundle, and is
+called free if it's in none.
+
+The server runs requests one at a time, refuses any that would break those rules, and saves each
+change to disk before it confirms it. It only keeps the configuration, and drives no hardware.
+
+## Getting started
+Build the server, and start it with 48 ports and a folder for its data. There's no sign-in, so listen
+only where everyone may make changes.
 
     stet build
     tmp/main --listen 127.0.0.1:7000 --data data --ports 48
 
-The ports are numbered from 1, and there can be up to 4,096. Each starts out free, at 1G. There's no
-sign-in, so listen only where everyone may make changes.
+A first start warns that it has no data, and mentions `DATA_THERE`. That's expected, and
+[The data folder](#the-data-folder) explains it.
 
-A restart with a larger `--ports` adds ports. One with a smaller number drops the ports above it, if
-they're all free and at 1G. Otherwise the server drops none and exits with 2, naming the lowest port
-that's in the way, with its speed and any bundle. Start with the old number to clear that port. No
-client can add or drop ports.
-
-So that a typo is seen at once, a start that changes the number says so on standard error:
-
-    changing the number of ports from 48 to 480
-
-## The protocol
-A request is one line. Type it into any TCP client, or from bash:
+The ports are numbered from 1, and each starts out free, at 1G. A request is one line, which you can
+type into any TCP client. In another terminal, these bash commands put two ports in a bundle called
+uplink, fail to speed up just one of them, and then speed up the whole bundle:
 
     $ exec 3<>/dev/tcp/127.0.0.1/7000
     $ printf '%s\n' 'ADD 1 uplink' 'ADD 2 uplink' 'SPEED 2 10G' 'BUNDLE-SPEED uplink 10G' >&3
@@ -37,6 +37,9 @@ A request is one line. Type it into any TCP client, or from bash:
     port 2 10G uplink
     bundle uplink 10G 1 2
 
+The later examples go on from here, in order. They mark each request with `>`, which you don't type.
+
+## Requests and replies
 | Request | What it does | What the reply shows |
 |-|-|-|
 | `SPEED port speed` | Sets a free port's speed | The port |
@@ -44,14 +47,13 @@ A request is one line. Type it into any TCP client, or from bash:
 | `ADD port bundle` | Adds a free port to a bundle of the same speed, or starts a new one | The port and the bundle |
 | `REMOVE port bundle` | Frees the port. A bundle ends with its last port | The port and the bundle |
 | `BUNDLE-SPEED bundle speed` | Sets the speed of all its ports | Those ports and the bundle |
-| `BUNDLES` | | Every bundle |
-| `FREE` | | Every port that's in no bundle |
-| `BEGIN`, `EXPECT`, `CHECK`, `COMMIT`, `ABORT` | See [Batches](#batches) | |
+| `BUNDLES` | Lists the bundles | Every bundle |
+| `FREE` | Lists the free ports | Every port that's in no bundle |
 
 A speed is 100M, 1G, 2.5G, 5G, 10G, 25G, 40G, 50G, 100G, 200G, 400G or 800G. A bundle's name begins
 with a letter, and has up to 32 letters, digits, `.`, `_` and `-`.
 
-A range includes both of its ends and has no spaces, as in `SPEED 49-96 10G`. Only `SPEED` takes one,
+A range includes both of its ends and has no spaces, as in `SPEED 33-36 10G`. Only `SPEED` takes one,
 and in a batch it's one step. If it runs past the end of the chassis, it gets `no_such_port`, and
 otherwise if any of its ports is in a bundle, it gets `bundled`. Either names the lowest such port,
 and no port is set.
@@ -76,19 +78,18 @@ reply is one line, with `ERR`, a code for scripts and an explanation for people:
 No other error changes the chassis. After `unconfirmed`, or if no reply comes, check with `BUNDLES`
 and `FREE`.
 
-A script has to read its replies. **One that hangs up without reading them should expect to lose its
-later requests, and a batch altogether.** That's the usual outcome of `printf … > /dev/tcp/…`, and
-nothing reports it. Closing only the sending side is safe, if the script then reads to the end. One
-that sends megabytes before it reads stalls, and is disconnected after a minute.
-
 ## Batches
 A batch makes several changes as one. It happens whole or not at all, even through a crash, and
-nobody sees it half done. This one moves port 40 from edge, at 1G, to core, at 10G, but only if core
-is still as it was last seen. Requests are marked with `>`.
+nobody sees it half done. Here port 40 is first put in edge, at 1G. The batch then moves it to uplink,
+at 10G, but only if uplink is still as it was last seen.
 
+    > ADD 40 edge
+    OK 2
+    port 40 1G edge
+    bundle edge 1G 40
     > BEGIN
     OK 0
-    > EXPECT bundle core 10G 2
+    > EXPECT bundle uplink 10G 1 2
     OK 1
     step 1
     > REMOVE 40 edge
@@ -97,14 +98,14 @@ is still as it was last seen. Requests are marked with `>`.
     > SPEED 40 10G
     OK 1
     step 3
-    > ADD 40 core
+    > ADD 40 uplink
     OK 1
     step 4
     > COMMIT
     OK 3
-    port 40 10G core
-    bundle core 10G 2 40
+    port 40 10G uplink
     bundle edge -
+    bundle uplink 10G 1 2 40
 
 After `BEGIN`, each `SPEED`, `ADD`, `REMOVE`, `BUNDLE-SPEED` or `EXPECT` is a step, and is only noted.
 `BUNDLES` and `FREE` still show the real chassis. An open batch reserves nothing, and is thrown away
@@ -120,13 +121,26 @@ if its connection ends.
 | `ABORT` | Throws the batch away |
 
 `COMMIT` shows each port and bundle that the changes would have shown singly, once, as the whole
-batch left it. If a step is refused, nothing changes, and the error names the step:
+batch left it. If a step is refused, nothing changes, and the error names the step. Since
+uplink has gained a port, the same `EXPECT` now fails:
 
-    ERR not_as_expected step 1: found bundle core 10G 2 7
+    > BEGIN
+    OK 0
+    > EXPECT bundle uplink 10G 1 2
+    OK 1
+    step 1
+    > COMMIT
+    ERR not_as_expected step 1: found bundle uplink 10G 1 2 40
 
 A script may send a whole batch before it reads any reply. A malformed line, another `BEGIN` or a
 step after the 1,000th spoils the batch, and then its steps, `CHECK` and `COMMIT` get `spoiled`.
 `COMMIT` and `ABORT` still end it. `BEGIN` with extra words opens a batch that's already spoiled.
+
+## Writing a script
+A script has to read its replies. **One that hangs up without reading them should expect to lose its
+later requests, and a batch altogether.** That's the usual outcome of `printf … > /dev/tcp/…`, and
+nothing reports it. Closing only the sending side is safe, if the script then reads to the end. One
+that sends megabytes before it reads stalls, and is disconnected after a minute.
 
 This script sends a batch, reads every reply, and fails unless the batch was made. After
 `ERR unconfirmed`, or a reply that doesn't come, it fails too, but the batch may have been made.
@@ -150,7 +164,24 @@ done
 [[ $status == OK ]]  # The last reply was COMMIT's.
 ```
 
-## Stopping and upgrading
+## Running the server
+
+### The data folder
+A start that finds no data in `--data` makes a new chassis, and writes a warning to standard error
+that mentions `DATA_THERE`. It can't tell a first start from a mistyped path or a volume that isn't
+mounted. So after the first start, set `DATA_THERE=1` in the server's environment. A start that finds
+no data then exits with 2, and doesn't serve an empty chassis.
+
+### Changing the number of ports
+A chassis can have up to 4,096 ports. A restart with a larger `--ports` adds ports. One with a smaller
+number drops the ports above it, if they're all free and at 1G. Otherwise the server drops none and
+exits with 2, naming the lowest port that's in the way, with its speed and any bundle. Start with the
+old number to clear that port. No client can add or drop ports.
+
+So that a typo is seen at once, a start that changes the number says so on standard error, as in
+`changing the number of ports from 48 to 480`.
+
+### Stopping and upgrading
 Stop the server with SIGTERM or Ctrl-C, and upgrade it only if it exits with 0. The next release then
 starts on its data, with every confirmed change. A stop that can't save, on a full or failing disk,
 says so on standard error and exits with 1. It loses no confirmed change.
@@ -162,7 +193,7 @@ carry on. What it would have written there is lost, so send standard error to a 
 |-|-|
 | 0 | It was stopped, and saved its data |
 | 1 | A stop or a start couldn't save, it couldn't listen, or something else failed |
-| 2 | A flag is wrong, a port that's in use would be dropped, or this release refuses the data |
+| 2 | A flag is wrong, a port that's in use would be dropped, this release refuses the data, or `DATA_THERE=1` is set and there's no data |
 | 3 | Another server has the data open |
 | 4 | The data is damaged. Keep it as it is, and restore a copy |
 | 101, 102 | It met a bug, or ran out of memory |

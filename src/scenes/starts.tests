@@ -213,6 +213,20 @@ test "a first start that can't listen leaves the number of ports open" {
   })
 }
 
+// ## Missing data
+
+test "a start with no data warns of it, or with DATA_THERE=1 exits with 2" {
+  without_server(() => {
+    guarded = "DATA_THERE=1 {arguments(ports: 1).join(" ")}"
+    expect run_command(guarded).exit_code == 2
+    expect logged_start(ports: 1).any(line => line.contains("DATA_THERE"))
+
+    _ = send("before", "SPEED 1 10G")
+    start(["DATA_THERE=1"])
+    expect send("after", "FREE") == "OK 1\nport 1 10G -"
+  })
+}
+
 // ## Faults
 
 test "whatever fails as a restart adds ports, the old ones are kept and the new ones come" {

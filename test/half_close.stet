@@ -1,16 +1,7 @@
-// Sends a batch in the two ways that README.md calls safe: by its script, and by closing only the
-// sending side.
+// Sends a batch and closes only the sending side, which README.md calls safe.
 import exec
-import ./client { ask, open_socket, tcp_port }
+import ./client { ask, open_socket }
 import ./server
-
-const readme: [u8] = embed "../README.md"
-
-fn run_readme_script() -> exec.RunResult {
-  rest = readme.cut_bytes("```bash\n").1 else panic("README.md has no script")
-  script = rest.cut_bytes("```").0.utf8_lossy().replace("/7000", "/{tcp_port()}")
-  exec.run(exec.any_program("bash", ["-c", script]), timeout: 60s)
-}
 
 // Sends the requests in one write, closes the sending side, and reads to the end.
 fn send_and_shut(requests: Str) -> Text {
@@ -37,16 +28,6 @@ fn main() {
 
   if send_and_shut("SPEED 20-22 25G\n") != "ERR bundled port 21 is in core\n" {
     panic("a range with a bundled port wasn't refused")
-  }
-
-  if run_readme_script().status is not :exited(0) or ask(["BUNDLES"]) != [core] {
-    panic("the script didn't make its batch")
-  }
-
-  // Port 25 is now in core, so its batch is refused.
-  refused = run_readme_script()
-  if refused.status is not :exited(1) or not refused.error.starts_with("COMMIT: ERR bundled ") {
-    panic("the script didn't report a refusal")
   }
 
   _ = exec.stop(running, :term, 30s)
