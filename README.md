@@ -53,10 +53,9 @@ The later examples go on from here, in order. They mark each request with `>`, w
 A speed is 100M, 1G, 2.5G, 5G, 10G, 25G, 40G, 50G, 100G, 200G, 400G or 800G. A bundle's name begins
 with a letter, and has up to 32 letters, digits, `.`, `_` and `-`.
 
-A range includes both of its ends and has no spaces, as in `SPEED 33-36 10G`. Only `SPEED` takes one,
-and in a batch it's one step. If it runs past the end of the chassis, it gets `no_such_port`, and
-otherwise if any of its ports is in a bundle, it gets `bundled`. Either names the lowest such port,
-and no port is set.
+A range includes both of its ends and has no spaces, as in `SPEED 33-36 10G`. If it runs past the end
+of the chassis, it gets `no_such_port`, and otherwise if any of its ports is in a bundle, it gets
+`bundled`. Either names the lowest such port. Only `SPEED` takes a range.
 
 A reply is `OK n` followed by n lines, each `port NUMBER SPEED BUNDLE` or `bundle NAME SPEED PORT…`.
 A free port has `-` for its bundle, and a bundle that has just ended has `-` for its speed. Or the
@@ -121,16 +120,8 @@ if its connection ends.
 | `ABORT` | Throws the batch away |
 
 `COMMIT` shows each port and bundle that the changes would have shown singly, once, as the whole
-batch left it. If a step is refused, nothing changes, and the error names the step. Since
-uplink has gained a port, the same `EXPECT` now fails:
-
-    > BEGIN
-    OK 0
-    > EXPECT bundle uplink 10G 1 2
-    OK 1
-    step 1
-    > COMMIT
-    ERR not_as_expected step 1: found bundle uplink 10G 1 2 40
+batch left it. If a step is refused, nothing changes, and the error names the step. Sent again, the
+batch above ends with `ERR not_as_expected step 1: found bundle uplink 10G 1 2 40`.
 
 A script may send a whole batch before it reads any reply. A malformed line, another `BEGIN` or a
 step after the 1,000th spoils the batch, and then its steps, `CHECK` and `COMMIT` get `spoiled`.
@@ -173,13 +164,10 @@ mounted. So after the first start, set `DATA_THERE=1` in the server's environmen
 no data then exits with 2, and doesn't serve an empty chassis.
 
 ### Changing the number of ports
-A chassis can have up to 4,096 ports. A restart with a larger `--ports` adds ports. One with a smaller
-number drops the ports above it, if they're all free and at 1G. Otherwise the server drops none and
-exits with 2, naming the lowest port that's in the way, with its speed and any bundle. Start with the
-old number to clear that port. No client can add or drop ports.
-
-So that a typo is seen at once, a start that changes the number says so on standard error, as in
-`changing the number of ports from 48 to 480`.
+A restart with a larger `--ports` adds ports, up to 4,096. One with a smaller number drops the ports
+above it, if they're all free and at 1G. Otherwise it drops none and exits with 2, naming the lowest
+port that's in the way, with its speed and any bundle. Start with the old number to clear that port.
+A start that changes the number says so on standard error, so that a typo is seen at once.
 
 ### Stopping and upgrading
 Stop the server with SIGTERM or Ctrl-C, and upgrade it only if it exits with 0. The next release then
@@ -216,127 +204,58 @@ good. So compare `BUNDLES` and `FREE` with what you expect. Don't leave the sett
 hide the same risk at the next upgrade.
 
 ### After a crash
-A crash by itself loses no confirmed change. Damage to the log that it left can, and doesn't always
-stop a start, because it can't be told from a write that the crash cut short:
+A crash by itself loses no confirmed change, but damage to the log that it left can. Damage before the
+log's end stops the start, with exit code 4. Damage at its end can't always be told from a write that
+the crash cut short, so the server may start anyway:
 
-- If the last record is damaged, the server can start without it, though its change was confirmed.
-  Records that were saved at the same moment, as for several clients, can go with it.
-- If the log is cut short, as by a bad copy, the server starts without the changes that were cut off.
-  That can be all of them since the last clean stop.
+- A damaged last record can be lost, with any that were saved at the same moment.
+- A log that's cut short, as by a bad copy, can lose every change since the last clean stop.
 - **There isn't always a warning.** Standard error may say that some bytes are being removed, and kept
-  in `state_machine.torn`. A cut between two records gets no such line.
-
-Damage to an earlier record stops the start, with exit code 4.
+  in `state_machine.torn`, but a cut between two records gets no such line.
 
 So after a crash, read what the start writes to standard error. Even if that's nothing, compare
-`BUNDLES` and `FREE` with the latest changes that were confirmed, and make any that are missing again.
+`BUNDLES` and `FREE` with the latest confirmed changes, and make any that are missing again.
 
 It's only safe to copy the data after a stop that exited with 0, and before the next start. Copy the
 whole folder. A copy of a running server's data, or of what a crash or a failed stop left, may lack
 confirmed changes and still start.
 
 ## What's proved
-The rules below are proved for every chassis, every change and every batch. Parts of the server
-around them are only tested, and [Where the proofs stop](#where-the-proofs-stop) names those.
+These rules are proved for every chassis, every change and every batch.
 
-Ports and bundles:
-- A bundle's ports always share one speed, and there are never more than eight. A port is in at most
-  one bundle. The ports are numbered from 1, with no gaps.
-- A port's speed can be set exactly when the port is free. It can be added exactly when it's free and
-  the bundle is new, or has room and the same speed. It can be removed exactly when it's in that
-  bundle. Each does just that, and changes no other port.
-- A range can be set exactly when all of its ports exist and are free. That leaves each of them at
-  the new speed, and changes no port outside it.
-- An existing bundle's speed can always be set, and that changes all of its ports and no others.
-- A port stays in its bundle until it's removed from that bundle, and until then only a change to the
-  whole bundle alters its speed.
-- A refused change leaves the chassis as it was, and its reason is true. If several are, it's the
-  first of `no_such_port`, `bundled`, `bundle_full` and `speed_mismatch`. For a range, it's about the
-  lowest such port.
-
-A restart with another `--ports`:
-- Adding ports leaves every old port as it was, and the new ones are free, at 1G.
-- Ports can be dropped exactly when all of them are free and at 1G, and the rest stay as they were.
-  Otherwise the lowest port that's in the way is the one that's picked for the message.
-- So neither loses a bundle's member or a speed. No client can ask for either.
-
-Batches:
-- A batch is accepted exactly when each step passes on what the earlier ones left, and then does just
-  what its changes would singly. Otherwise it changes nothing, and is refused for the first step that
-  fails, with that step's true reason.
-- An `EXPECT` passes exactly when the port or bundle is as it says.
-- No port leaves its bundle unless a step removes it.
-- `CHECK` changes nothing, and finds what `COMMIT` would on the chassis as it stood at one moment.
-- A client with a batch open can change nothing except by `COMMIT`. That runs just the steps that
-  were noted, and none if the batch is spoiled.
-- A malformed line, another `BEGIN` or a step after the 1,000th spoils a batch. Only `COMMIT` or
-  `ABORT` makes way for a new one.
-
-What's picked for a reply:
-- An accepted change shows just the port and the bundle that it named, as it left them. A range shows
-  each of its ports, and `BUNDLE-SPEED` each port of the bundle.
-- An accepted batch shows just the ports and bundles that its changes would have, once each, as it
-  left them. A port that it doesn't show hasn't changed.
-- `BUNDLES` shows every bundle once, with just its ports and their speed. `FREE` shows exactly the
-  ports that are in no bundle. Each shows the chassis as it stood at one moment, and changes nothing.
-- Ports come in order of number, and bundles in order of name. The n of `OK n` counts them.
-
-Stops and exit codes:
-- Serving only ends in success once Stet's `server/state_machine` has said that it saved a snapshot.
-- If a start has opened its data and then fails to set the number of ports, the error is one for exit
-  code 1 or 2, and never for 3 or 4.
-
-### Where the proofs stop
-These jobs are only tested. A slip in one could break a rule above as a client sees it.
-
-- **Reading a request.** It's proved that only a whole line is taken as a request, and that what it's
-  read as is passed on unaltered. It isn't proved that its words are read rightly, or that it's run
-  just once.
-- **Keeping a batch open.** What each request does to an open or spoiled batch is proved. That the
-  connection keeps the batch from one line to the next isn't.
-- **Running and saving changes.** It isn't proved that each change or batch is run on the real
-  chassis, one at a time, and that its result is kept and saved. So all that's promised about
-  concurrent clients and crashes is only tested. Stet's `server/state_machine` does most of that
-  job. A change that the rules accept can still get `unavailable` or `unconfirmed`.
-- **Writing a reply.** It isn't proved that each port and bundle that's picked gets its line, with
-  the right words, or that the reply is sent. Each reason for a refusal is proved to be written with
-  its own code, but not that a client's `ERR` is one that the rules gave.
-- **Stopping.** It isn't proved that every stop goes by way of that snapshot, that nothing is logged
-  after it, or that the next release accepts it. Nor is it proved that the program exits with its
-  error's code, or which code a start gets if it can't open its data.
-
-## What's checked as it runs
-- A saved chassis is checked as it's loaded, for one speed and at most eight ports in each bundle,
-  and for its numbering.
+- **Bundles.** A bundle's ports always share one speed, and there are never more than eight. A port
+  stays in its one bundle until it's removed, and until then only `BUNDLE-SPEED` alters its speed.
+- **Changes.** The rules accept a change exactly when the table of requests allows it and no bundle
+  would get a ninth port. It then does just what it says, to all of its ports and no others. A refused
+  one changes nothing, and its reason is true. If several are, it's the first of `no_such_port`,
+  `bundled`, `bundle_full` and `speed_mismatch`.
+- **Batches.** A batch is accepted exactly when each step passes on what the earlier ones left, and
+  then does just what its changes would singly. Otherwise it changes nothing, and names the first step
+  that fails. `CHECK` finds what `COMMIT` would, and changes nothing.
+- **Open batches.** A client with a batch open can change nothing except by `COMMIT`. That runs just
+  the steps that were noted, and none if the batch is spoiled.
+- **Replies.** The ports and bundles that are picked for a reply are just those described above, as the
+  request left them, or for a listing as they stood at one moment. Ports come in order of number, and
+  bundles in order of name.
+- **The number of ports.** Ports can be dropped exactly when all of them are free and at 1G. Adding or
+  dropping ports changes no other port, and no client can ask for either. If a start opens its data
+  and then fails to do either, the error is one for exit code 1 or 2.
+- **Stops.** Serving only ends in success once Stet's `server/state_machine` has said that it saved a
+  snapshot.
 
 ## What's only tested
-- Reading a request's words, and writing replies and errors. The running server is compared with a
-  plain model on generated requests, with and without a restart. A listing's lines and the built
-  server's refusals are also checked at every port number.
-- That a connection keeps its batch from line to line and loses it at its end, which reply each step
-  and mistake gets, and that `EXPECT` takes members in any order. Batches are compared with the model
-  too.
-- That the replies to concurrent clients fit some serial order, so that nobody sees a batch half done.
-  The running server is checked under many simulated interleavings.
-- That a change, a range or a batch is saved whole or not at all, and a confirmed one is kept, through
-  simulated crashes, power losses and disk faults. That includes a start that adds or drops ports, or
-  is refused.
-- That what was logged before there were batches or ranges is still read as itself.
-- What a start writes about the number of ports, and its exit code when one is in the way. The
-  running server is compared with the model on generated restarts.
-- That a start is refused with another server's data or address, or by a new release after a crash.
-  A start whose address is taken leaves the number of ports alone.
-- That after exit code 0 the next release starts with every confirmed change, and that a stop that
-  fails loses none. Stops are tried under simulated faults, with a disk that breaks at each write, and
-  during a start. The next release in those tests is the same code under another build's name.
-- That a start exits with 1 if it gives up on a full or failing disk.
-- That SIGHUP changes no reply or exit code, and that the built server carries on with a closed
-  terminal, a closed pipe or a full disk for its output.
-- What a start does with a damaged or shortened log, and with `DATA_NEW_RULES=1`.
-- The script above, and a client that closes only its sending side.
-- The limits on a connection: 1,024 bytes in a line, ten minutes of silence, and `busy` when the
-  server has run out of file descriptors.
-- That the built server copes with 4,096 ports, a range of all of them, batches of 1,000 steps, 64
-  clients at once and a kill, and that other users can't read what it saves.
+A slip in one of these jobs could break a proved rule as a client sees it.
 
-No test runs the built server short of memory.
+- **Requests and replies.** Reading a line's words, running it once, keeping a batch from line to line,
+  and writing and sending the reply are only tested. The server is compared with a plain model.
+- **Concurrent clients.** Simulated races check that the replies fit some one-at-a-time order.
+- **Saving.** Simulated crashes, power losses and disk faults check that a change is saved whole or
+  not at all, and that a confirmed one is kept. A saved chassis is also checked for one speed and at
+  most eight ports in each bundle whenever it's loaded.
+- **Starts, stops and upgrades.** Their messages, exit codes 0 to 4, signals and damaged logs are only
+  tested. The next release in those tests is the same code under another build's name.
+- **Limits.** Tests cover long lines, silent clients and a full server. The built server is run with
+  4,096 ports, batches of 1,000 steps and 64 clients at once.
+
+No test runs the built server short of memory. `stet prove --thorough` runs the proofs, and
+`stet test --thorough --scripts` runs the tests.
