@@ -75,10 +75,24 @@ pub fn Chassis.members(self, name: BundleName) -> Map<PortNumber, Port> {
   @ports.filter((_, port) => port.bundle == name)
 }
 
+// This visits only the range and doesn't filter the whole chassis, since most ranges are one port.
 pub fn Chassis.ports_in(self, range: PortRange) -> Map<PortNumber, Port> {
+  claim every number: PortNumber {
+    result.get(number) == if is_in_range(number, range) { @ports.get(number) } else { none }
+  }
+
   claim is_ascending(result.keys())
 
-  @ports.filter((number, _) => range.has(number))
+  var found = Map<PortNumber, Port>()
+  found.reserve(range.last - range.first + 1)
+  for number in range.first..range.last + 1 {
+    invariant is_ascending(found.keys())
+    invariant every key in found.keys() { key < number }
+
+    if @ports.get(number) is some(port) { found[number] = port }
+  }
+
+  found
 }
 
 pub fn Chassis.bundle(self, name: BundleName) -> Bundle {
