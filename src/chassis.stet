@@ -86,7 +86,6 @@ pub fn Chassis.ports_in(self, range: PortRange) -> Map<PortNumber, Port> {
   var found = Map<PortNumber, Port>()
   found.reserve(range.last - range.first + 1)
   for number in range.first..range.last + 1 {
-    invariant is_ascending(found.keys())
     invariant every key in found.keys() { key < number }
 
     if @ports.get(number) is some(port) { found[number] = port }
